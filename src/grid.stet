@@ -1,0 +1,36 @@
+// A rectangle of values, such as the ink in a drawing or in a print.
+
+// A position in a grid, counted from 0 at the top left.
+pub data Cell { x: Int, y: Int }
+
+pub type Grid<T> { pub readonly width: Size, pub readonly rows: List<List<T>> }
+  claim every row in @rows { row.size == @width }
+
+// A black and white picture, which is true where there's ink.
+pub type Bitmap = Grid<Bool>
+
+pub fn filled_by<T>(width: Size, height: Size, value_at: fn(Cell) -> T) -> Grid<T> {
+  Grid {
+    width,
+    rows: List.filled_by(height, y => List.filled_by(width, x => value_at(Cell { x, y }))),
+  }
+}
+
+pub fn Grid.height(self) -> Size { @rows.size }
+
+pub fn Grid.has(self, cell: Cell) -> Bool { 0 <= cell.x < @width and 0 <= cell.y < @rows.size }
+
+pub fn Grid.at(self, cell: Cell) -> read T {
+  require @has(cell)
+
+  @rows[cell.y][cell.x]
+}
+
+pub fn Grid.set(edit self, cell: Cell, take value: T) {
+  require @has(cell)
+
+  @rows[cell.y][cell.x] = value
+}
+
+// Everything beyond a picture's edges is white.
+pub fn is_ink(picture: Bitmap, cell: Cell) -> Bool { picture.has(cell) and picture.at(cell) }

@@ -3,6 +3,25 @@
 // A position in a grid, counted from 0 at the top left.
 pub data Cell { x: Int, y: Int }
 
+// The eight cells around this one.
+pub fn Cell.neighbors(self) -> [Cell; 8] {
+  claim every other: Cell {
+    if max((other.x - @x).abs(), (other.y - @y).abs()) == 1 { result.has(other) }
+  }
+
+  (left, right, up, down) = (@x - 1, @x + 1, @y - 1, @y + 1)
+  [
+    Cell { x: left, y: up },
+    Cell { x: @x, y: up },
+    Cell { x: right, y: up },
+    Cell { x: left, y: @y },
+    Cell { x: right, y: @y },
+    Cell { x: left, y: down },
+    Cell { x: @x, y: down },
+    Cell { x: right, y: down },
+  ]
+}
+
 pub type Grid<T> { pub readonly width: Size, pub readonly rows: List<List<T>> }
   claim every row in @rows { row.size == @width }
 

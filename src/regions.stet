@@ -66,18 +66,11 @@ fn flood(picture: Bitmap, edit labels: Grid<Int>, start: Cell, label: Size) -> L
   var found: List<Cell> = [start], next = 0
   labels.set(start, label)
   while next < found.size {
-    invariant has_same_shape(labels, picture)
     invariant found.size > 0 and found[0] == start and is_joined(picture, found)
     invariant every each in found {
       picture.has(each)
         and picture.at(each) == picture.at(start)
         and (old labels).at(each) == unlabeled
-    }
-
-    invariant every each: Cell {
-      if picture.has(each) {
-        labels.at(each) == if found.has(each) { label } else { (old labels).at(each) }
-      }
     }
 
     invariant every done in 0..next {
@@ -86,19 +79,9 @@ fn flood(picture: Bitmap, edit labels: Grid<Int>, start: Cell, label: Size) -> L
       }
     }
 
-    invariant 0 <= next <= found.size
-
     cell = found[next]
     neighbors = cell.neighbors()
     for tried, neighbor in neighbors {
-      invariant has_same_shape(labels, picture)
-      invariant found.size > 0 and found[0] == start and is_joined(picture, found)
-      invariant every each in found {
-        picture.has(each)
-          and picture.at(each) == picture.at(start)
-          and (old labels).at(each) == unlabeled
-      }
-
       invariant every each: Cell {
         if picture.has(each) {
           labels.at(each) == if found.has(each) { label } else { (old labels).at(each) }
@@ -111,7 +94,6 @@ fn flood(picture: Bitmap, edit labels: Grid<Int>, start: Cell, label: Size) -> L
         }
       }
 
-      invariant next < found.size and found[next] == cell
       invariant every i in 0..tried {
         if touches(picture, cell, neighbors[i]) { labels.at(neighbors[i]) != unlabeled }
       }
@@ -162,9 +144,6 @@ fn divide(picture: Bitmap) -> Regions {
   var all = List<Region>()
   for y in 0..picture.height() {
     invariant is_exact_so_far(picture, all, labels)
-    invariant every cell: Cell {
-      if picture.has(cell) and cell.y < y { labels.at(cell) != unlabeled }
-    }
 
     for x in 0..picture.width {
       invariant is_exact_so_far(picture, all, labels)

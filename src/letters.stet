@@ -1,0 +1,105 @@
+// Reads the designer's file of letters. README.md describes the format.
+import unicode
+import ./grid { Bitmap, Cell }
+
+// How many cells of a drawing span the point size. The limit is OpenType's.
+pub type Em = Int where 1 <= it <= 16_384
+
+// One drawing of a letter. Its marks are the white cells that have to stay white in print.
+pub data Variant { name: Text, em: Em, ink: Bitmap, marks: List<Cell> }
+
+pub data Letter { name: Text, variants: List<Variant> }
+
+pub table Problem | message: Str {
+  bad_em          | "expected `em N`, where N is a whole number from 1 to 16384"
+  missing_em      | "an `em N` line has to come first, to say how many cells span the point size"
+  bad_heading     | "expected `letter NAME VARIANT`"
+  repeated        | "this letter already has a variant of that name"
+  bad_row         | "a row may only have # for ink, . for white and + for white that has to stay open"
+  stray_row       | "a `letter NAME VARIANT` line has to come before its rows"
+  uneven_row      | "this row isn't as wide as the first row of its grid"
+  no_ink          | "this variant has no ink"
+  no_letters      | "the file has no letters"
+}
+
+pub data Mistake { line_number: Int, problem: Problem }
+
+// A variant whose rows are still being read.
+type Draft { line_number: Int, letter: Text, variant: Text, em: Em, rows: List<Text> = [] }
+
+type Reader { letters: Map<Text, List<Variant>> = Map(), em: Em? = none, draft: Draft? = none }
+
+// An ñ may be typed as one character or as two, and both name the same letter.
+pub fn normal_name(name: Str) -> Text { unicode.nfc(name) }
+
+fn Draft.variant_drawn(self) -> Variant {
+  if not @rows.any(row => row.has('#')) {
+    fail Mistake { line_number: @line_number, problem: :no_ink }
+  }
+
+  var marks = List<Cell>()
+  for y, row in @rows {
+    for x, symbol in row.bytes {
+      if symbol == '+' { marks.push(Cell { x, y }) }
+    }
+  }
+
+  ink = grid.filled_by(@rows[0].size, @rows.size, cell => @rows[cell.y][cell.x] == '#')
+  Variant { name: @variant, em: @em, ink, marks }
+}
+
+fn Reader.finish_draft(edit self) {
+  draft = @draft.take() else return
+  edit variants = @letters.get_or_insert(draft.letter, [])
+  if variants.any(variant => variant.name == draft.variant) {
+    fail Mistake { line_number: draft.line_number, problem: :repeated }
+  }
+
+  variants.push(draft.variant_drawn())
+}
+
+fn Reader.add_row(edit self, row: Str) {
+  if not row.bytes.all(symbol => symbol is '#' | '.' | '+') { fail Problem.bad_row }
+  edit draft = @draft else fail Problem.stray_row
+  if draft.rows.first() is some(first) and first.size != row.size { fail Problem.uneven_row }
+  draft.rows.push(row)
+}
+
+fn Reader.add_line(edit self, line: Str, line_number: Int) {
+  words = line.words().list()
+  match words {
+    [] => {}
+    ["em", ..] => {
+      @finish_draft()
+      [_, digits] = words else fail Problem.bad_em
+      @em = Em.of(digits.to_int() else fail Problem.bad_em) else fail Problem.bad_em
+    }
+    ["letter", ..] => {
+      @finish_draft()
+      em = @em else fail Problem.missing_em
+      if words.size < 3 or words.any(word => word.chars.any(c => c.is_unsafe_to_print())) {
+        fail Problem.bad_heading
+      }
+
+      variant = normal_name(words[2..].join(" "))
+      @draft = Draft { line_number, letter: normal_name(words[1]), variant, em }
+    }
+    else => @add_row(line.trim())
+  }
+}
+
+// Returns the letters in the order that they first appear.
+pub fn parse(text: Str) -> List<Letter> {
+  var reader = Reader {}
+  for index, line in text.trim_prefix("\u{feff}").lines() {
+    if line.trim().starts_with("//") { continue }
+    line_number = index + 1
+    reader.add_line(line, line_number) catch Problem(problem) {
+      fail Mistake { line_number, problem }
+    }
+  }
+
+  reader.finish_draft()
+  if reader.letters.is_empty() { fail Mistake { line_number: 1, problem: :no_letters } }
+  reader.letters.map((name, variants) => Letter { name, variants })
+}

@@ -1,0 +1,47 @@
+import ./pictures { picture }
+
+test "groups the variants by letter, each with its own em" {
+  text = "// A comment\nem 8\n\nletter m plain\n###\n#+#\nletter i plain\n#\nem 9\nletter m deep  traps\n.#\n"
+  plain = Variant { name: "plain", em: 8, ink: picture("### #.#"), marks: [Cell { x: 1, y: 1 }] }
+  trapped = Variant { name: "deep traps", em: 9, ink: picture(".#"), marks: [] }
+  letters = parse(text)
+  expect letters.map(letter => letter.name) == ["m", "i"]
+  expect letters[0].variants == [plain, trapped]
+}
+
+test "reads a file from Windows, and both spellings of ñ" {
+  letters = parse("\u{feff}em 8\r\nletter n\u{303} a\r\n#\r\nletter ñ b\r\n #. \r\n")
+  expect letters.size == 1 and letters[0].name == "ñ" and letters[0].variants.size == 2
+}
+
+fn check_mistake(text: Str, line_number: Int, problem: Problem) {
+  _ = parse(text) catch mistake {
+    expect mistake == Mistake { line_number, problem }
+    return
+  }
+
+  panic("the file was accepted")
+}
+
+test "says where each mistake is" {
+  check_mistake(each("em", "em 0", "em 16385", "em x", "em 8 9"), 1, :bad_em)
+  check_mistake("letter a b\n#", 1, :missing_em)
+  check_mistake("em 8\nletter a\n#", 2, :bad_heading)
+  check_mistake("em 8\nletter a \u{1b}[2J\n#", 2, :bad_heading)
+  check_mistake("em 8\nletter a b\n#\nletter a b\n#", 4, :repeated)
+  check_mistake("em 8\nletter a b\n# #", 3, :bad_row)
+  check_mistake("em 8\n#", 2, :stray_row)
+  check_mistake("em 8\nletter a b\n#\nem 9\n#", 5, :stray_row)
+  check_mistake("em 8\nletter a b\n##\n#", 4, :uneven_row)
+  check_mistake("em 8\nletter a b\n.+", 2, :no_ink)
+  check_mistake("em 8\nletter a b\nletter a c\n#", 2, :no_ink)
+  check_mistake("", 1, :no_letters)
+}
+
+test "a damaged file is read or refused" (position: u8, new_byte: u8?) {
+  var input = copy "em 8\n// c\nletter m a\n###\n#+#\n\nletter m b\n#.\n".bytes
+  index = Int(position) % input.size
+  if new_byte is some(byte) { input[index] = byte } else { input.truncate(index) }
+  letters = parse(input.utf8_lossy()) catch _ { return }
+  expect letters.size > 0 and letters.all(letter => letter.variants.size > 0)
+}

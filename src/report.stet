@@ -1,0 +1,22 @@
+// Words the results for the terminal.
+import unicode
+import ./letters { Letter }
+import ./regions
+
+pub fn counts(letters: [Letter]) -> Text {
+  var rows: List<List<Text>> = [["letter", "variant", "pieces", "holes", "marks"]]
+  for letter in letters {
+    for variant in letter.variants {
+      drawn = regions.find(variant.ink).counts()
+      rows.push([
+        letter.name,
+        variant.name,
+        "{drawn.pieces}",
+        "{drawn.holes}",
+        "{variant.marks.size}",
+      ])
+    }
+  }
+
+  unicode.format_table(rows, [:left, :left, :right, :right, :right])
+}

@@ -12,6 +12,9 @@ pub type Ink = i32 where 0 <= it <= full_film
 pub const steps_to_dry = 64
 const dries_per_step = full_film / steps_to_dry
 
+// Ink dries before it has crossed this many cells, even on paper that's all fiber.
+pub const reach = 12
+
 // The lists hold the cells row by row.
 pub type Sheet {
   width: Size,

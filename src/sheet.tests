@@ -75,3 +75,12 @@ test "ink doesn't wrap around from one row to the next" {
   sheet.dry()
   expect sheet.stain().rows.all(row => row[0] == 0)
 }
+
+test "a solid block's ink stays within reach, even on paper that's all fiber" {
+  edge = each(60, 61)
+  film: Grid<Ink> = grid.filled_by(100, 2, cell => if cell.x < edge { full_film } else { 0 })
+  var sheet = Sheet(film, Paper { stock: :newsprint, seed: 1 })
+  sheet.openness.fill(fully_open)
+  sheet.dry()
+  expect sheet.stain().rows.all(row => row[edge + reach..].all(ink => ink == 0))
+}

@@ -182,3 +182,6 @@ pub fn Regions.counts(self) -> Counts {
     holes: @all[outside + 1..].count(region => not region.is_ink),
   }
 }
+
+// Returns the top left cell of a piece or a hole, in the picture that was passed to `find`.
+pub fn Region.first_cell(self) -> Cell { Cell { x: @cells[0].x - 1, y: @cells[0].y - 1 } }

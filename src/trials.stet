@@ -1,0 +1,98 @@
+// Prints the variants on every test paper at every size, and ranks them by how small they survive.
+import parallel
+import ./faults { Outcome }
+import ./letters { Letter, Variant }
+import ./paper { Paper }
+import ./press { Points, Scale }
+import ./regions { Counts }
+
+// One variant at one size. There's an outcome for each test paper, in the papers' order.
+pub data Trial { size: Points, drawn: Counts, outcomes: List<Outcome> }
+
+fn is_sound(outcome: Outcome, drawn: Counts) -> Bool {
+  outcome.counts == drawn and outcome.faults.is_empty()
+}
+
+pub fn Trial.sound_prints(self) -> Size { @outcomes.count(outcome => is_sound(outcome, @drawn)) }
+
+pub fn Trial.passes(self) -> Bool {
+  claim result == every outcome in @outcomes {
+    outcome.counts.holes == @drawn.holes
+      and outcome.counts.pieces == @drawn.pieces
+      and outcome.faults.size == 0
+  }
+
+  @outcomes.all(outcome => is_sound(outcome, @drawn))
+}
+
+pub fn run(variant: Variant, size: Points, papers: [Paper]) -> Trial {
+  claim result.size == size and result.outcomes.size == papers.size
+
+  // No paper that changes a count is overlooked.
+  claim if result.passes() {
+    every paper in papers {
+      regions.find(press.print(variant, size, paper)).counts() == regions.find(variant.ink).counts()
+    }
+  }
+
+  drawn = regions.find(variant.ink)
+  outcomes = parallel.map(papers, paper => {
+    faults.inspect(variant, drawn, Scale(variant, size), press.print(variant, size, paper))
+  })
+
+  Trial { size, drawn: drawn.counts(), outcomes }
+}
+
+spec fn survives_down_to(trials: [Trial], size: Points) -> Bool {
+  every trial in trials {
+    if trial.size >= size { trial.passes() }
+  }
+}
+
+// Returns the smallest size that passes along with all those above it. A pass below a failure is
+// luck, and doesn't count.
+fn smallest_safe_size(trials: [Trial]) -> Points? {
+  claim if result is some(size) {
+    survives_down_to(trials, size) and trials.any(trial => trial.size == size)
+  }
+
+  claim every trial in trials {
+    if survives_down_to(trials, trial.size) { result is some(size) and size <= trial.size }
+  }
+
+  safe = trials.filter(trial => trials.all(other => other.size < trial.size or other.passes()))
+  safe.map(trial => trial.size).min()
+}
+
+// `smallest` is none if the variant fails at the largest size.
+pub data Score { variant: Text, trials: List<Trial>, smallest: Points? }
+
+fn Score.beats(self, other: Score) -> Bool {
+  size = @smallest else return false
+  other_size = other.smallest else return true
+  size < other_size
+}
+
+// The best rank is 1. Variants that survive equally share a rank.
+pub fn Score.rank_among(self, rivals: [Score]) -> Int {
+  1 + rivals.count(rival => rival.beats(self))
+}
+
+pub proof fn smaller_ranks_higher(scores: [Score], a: Score, b: Score) {
+  require scores.has(a)
+  claim if a.smallest == b.smallest { a.rank_among(scores) == b.rank_among(scores) }
+  claim if a.smallest is some(size)
+      and (b.smallest is none or (b.smallest is some(other) and size < other)) {
+    a.rank_among(scores) < b.rank_among(scores)
+  }
+}
+
+// Returns the variants' scores, best first. Equals stay in the order of the file.
+pub fn score(letter: Letter, sizes: [Points], papers: [Paper]) -> List<Score> {
+  scores = letter.variants.map(variant => {
+    trials = parallel.map(sizes, size => run(variant, size, papers))
+    Score { variant: variant.name, smallest: smallest_safe_size(trials), trials }
+  })
+
+  scores.sorted_by(each => each.rank_among(scores))
+}

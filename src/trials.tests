@@ -1,0 +1,52 @@
+import ./faults { Fault }
+import ./pictures { variant }
+
+const ring = Counts { pieces: 1, holes: 1 }
+const sound = Outcome { counts: ring, faults: [] }
+const filled = Outcome { counts: Counts { pieces: 1, holes: 0 }, faults: [] }
+
+test "one bad paper fails a size" {
+  bad = each(
+    filled,
+    Outcome { counts: Counts { pieces: 2, holes: 1 }, faults: [] },
+    Outcome { counts: ring, faults: [Fault { damage: :gap_fills, at: none }] },
+  )
+  expect Trial { size: 5, drawn: ring, outcomes: [sound, sound] }.passes()
+  trial = Trial { size: 5, drawn: ring, outcomes: [sound, bad, sound] }
+  expect not trial.passes() and trial.sound_prints() == 2
+}
+
+fn smallest_of(passed: [Points], failed: [Points]) -> Points? {
+  smallest_safe_size(
+    passed.map(size => Trial { size, drawn: ring, outcomes: [sound] })
+      + failed.map(size => Trial { size, drawn: ring, outcomes: [filled] })
+  )
+}
+
+test "a lucky pass below a failure doesn't count, in whatever order the sizes come" {
+  expect smallest_of([4, 8, 6], [5, 3]) == 6
+  expect smallest_of([4, 8], []) == 4
+  expect smallest_of([4], [8]) == none
+  expect smallest_of([], []) == none
+}
+
+test "equals share a rank, and a variant that never survives is last" {
+  sizes: List<Points?> = [5, none, 4, 4, none]
+  scores = sizes.map(smallest => Score { variant: "", trials: [], smallest })
+  expect scores.map(each => each.rank_among(scores)) == [3, 4, 1, 1, 4]
+}
+
+test "a wider hole survives smaller, and a copy of a variant does exactly as well" {
+  narrow = variant(20, "##### ##### ##.## ##### #####")
+  wide = variant(20, "##### #...# #...# #...# #####")
+  variants: List<Variant> = [
+    Variant { ..narrow, name: "narrow" },
+    Variant { ..wide, name: "wide" },
+    Variant { ..narrow, name: "twin" },
+  ]
+  papers: List<Paper> = [Paper { stock: :coated, seed: 1 }, Paper { stock: :newsprint, seed: 2 }]
+  scores = score(Letter { name: "o", variants }, [12, 5, 1], papers)
+  expect scores.map(each => each.variant) == ["wide", "narrow", "twin"]
+  expect scores[0].smallest == 5 and scores[1].smallest == 12
+  expect scores[1].trials == scores[2].trials
+}

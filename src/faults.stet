@@ -46,7 +46,7 @@ fn find_links(
 }
 
 fn fault_in(region: Region, if_ink: Damage, if_white: Damage) -> Fault {
-  Fault { damage: if region.is_ink { if_ink } else { if_white }, at: region.first_cell() }
+  Fault { damage: if region.is_ink { if_ink } else { if_white }, at: region.picture_cells()[0] }
 }
 
 // A print is sound if the links pair its regions with the drawing's, one to one.
@@ -88,8 +88,10 @@ fn region_faults(drawn: Regions, printed: Regions, links: Map<Link, Cell?>) -> L
 pub fn inspect(variant: Variant, drawn: Regions, scale: Scale, print: Bitmap) -> Outcome {
   printed = regions.find(print)
   var faults = region_faults(drawn, printed, find_links(variant, scale, drawn, printed))
-  for mark in variant.marks {
-    if print.at(scale.under(mark)) { faults.push(Fault { damage: :gap_fills, at: mark }) }
+  for gap in variant.gaps {
+    if gap.any(mark => print.at(scale.under(mark))) {
+      faults.push(Fault { damage: :gap_fills, at: gap[0] })
+    }
   }
 
   Outcome { counts: printed.counts(), faults }

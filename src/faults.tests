@@ -37,6 +37,13 @@ test "names and places each kind of damage" {
   expect faults_of("### ### ###", "### #.# ###") == [Fault { damage: :new_hole, at: none }]
 }
 
+test "marks that touch are one gap, which fills if any of them does" {
+  drawing = "####### #++#++# #..#..#"
+  expect faults_of(drawing, "####### #.##..# #..#..#") == [fault(:gap_fills, 1, 1)]
+  expect faults_of(drawing, "####### ####### #..#..#")
+    == [fault(:gap_fills, 1, 1), fault(:gap_fills, 4, 1)]
+}
+
 test "an e that loses its eye and seals its mouth is caught, though its counts are the same" {
   outcome = outcome_of(variant(18, "### #.# ### #.. ###"), picture("### ### ### #.# ###"))
   expect outcome.counts == Counts { pieces: 1, holes: 1 }
@@ -46,7 +53,7 @@ test "an e that loses its eye and seals its mouth is caught, though its counts a
 test "a change in either count always comes with a fault that explains it" (seed: Int) {
   var rng = random.new(seed)
   ink = grid.filled_by(6, 6, _ => rng.chance(0.6))
-  drawing = Variant { name: "", em: 18, ink, marks: [] }
+  drawing = Variant { name: "", em: 18, ink, gaps: [] }
   expect outcome_of(drawing, ink).faults == []
   outcome = outcome_of(drawing, grid.filled_by(6, 6, cell => ink.at(cell) != rng.chance(0.06)))
   expect outcome.counts == regions.find(ink).counts() or outcome.faults.size > 0

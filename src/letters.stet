@@ -1,12 +1,14 @@
 // Reads the designer's file of letters. README.md describes the format.
 import unicode
 import ./grid { Bitmap, Cell }
+import ./regions
 
 // How many cells of a drawing span the point size. The limit is OpenType's.
 pub type Em = Int where 1 <= it <= 16_384
 
-// One drawing of a letter. Its marks are the white cells that have to stay white in print.
-pub data Variant { name: Text, em: Em, ink: Bitmap, marks: List<Cell> }
+// One drawing of a letter. Each gap is a group of marked cells that touch, and all of them have to
+// stay white in print.
+pub data Variant { name: Text, em: Em, ink: Bitmap, gaps: List<List<Cell>> }
 
 pub data Letter { name: Text, variants: List<Variant> }
 
@@ -32,20 +34,22 @@ type Reader { letters: Map<Text, List<Variant>> = Map(), em: Em? = none, draft: 
 // An ñ may be typed as one character or as two, and both name the same letter.
 pub fn normal_name(name: Str) -> Text { unicode.nfc(name) }
 
+fn Draft.cells_with(self, symbol: u8) -> Bitmap {
+  grid.filled_by(@rows[0].size, @rows.size, cell => @rows[cell.y][cell.x] == symbol)
+}
+
 fn Draft.variant_drawn(self) -> Variant {
   if not @rows.any(row => row.has('#')) {
     fail Mistake { line_number: @line_number, problem: :no_ink }
   }
 
-  var marks = List<Cell>()
-  for y, row in @rows {
-    for x, symbol in row.bytes {
-      if symbol == '+' { marks.push(Cell { x, y }) }
-    }
+  marks = regions.find(@cells_with('+')).all.filter(region => region.is_ink)
+  Variant {
+    name: @variant,
+    em: @em,
+    ink: @cells_with('#'),
+    gaps: marks.map(gap => gap.picture_cells()),
   }
-
-  ink = grid.filled_by(@rows[0].size, @rows.size, cell => @rows[cell.y][cell.x] == '#')
-  Variant { name: @variant, em: @em, ink, marks }
 }
 
 fn Reader.finish_draft(edit self) {

@@ -2,8 +2,8 @@ import ./pictures { picture }
 
 test "groups the variants by letter, each with its own em" {
   text = "// A comment\nem 8\n\nletter m plain\n###\n#+#\nletter i plain\n#\nem 9\nletter m deep  traps\n.#\n"
-  plain = Variant { name: "plain", em: 8, ink: picture("### #.#"), marks: [Cell { x: 1, y: 1 }] }
-  trapped = Variant { name: "deep traps", em: 9, ink: picture(".#"), marks: [] }
+  plain = Variant { name: "plain", em: 8, ink: picture("### #.#"), gaps: [[Cell { x: 1, y: 1 }]] }
+  trapped = Variant { name: "deep traps", em: 9, ink: picture(".#"), gaps: [] }
   letters = parse(text)
   expect letters.map(letter => letter.name) == ["m", "i"]
   expect letters[0].variants == [plain, trapped]

@@ -14,16 +14,16 @@ fn refused(message: Str) -> CommandResult {
 
 test "count lists every variant" with scenarios {
   expected = """
-    letter  variant  pieces  holes  marks
-    m       plain         1      0      4
-    m       notched       1      0      4
-    m       deep          1      0      4
-    e       plain         1      1      0
-    e       notched       1      1      0
-    e       deep          1      1      0
-    ñ       plain         2      0      0
-    ñ       notched       2      0      0
-    ñ       deep          2      0      0
+    letter  variant  pieces  holes  gaps
+    m       plain         1      0     2
+    m       notched       1      0     2
+    m       deep          1      0     2
+    e       plain         1      1     0
+    e       notched       1      1     0
+    e       deep          1      1     0
+    ñ       plain         2      0     0
+    ñ       notched       2      0     0
+    ñ       deep          2      0     0
 
     """
   with_tool(() => {

@@ -25,7 +25,7 @@ test "the ink applied is the letter's area, less under one unit a cell" (
 ) {
   var rng = random.new(seed)
   ink = grid.filled_by(5, 7, _ => rng.chance(0.5))
-  inked = stamp(Variant { name: "", em, ink, marks: [] }, Points.units(hundredths), newsprint)
+  inked = stamp(Variant { name: "", em, ink, gaps: [] }, Points.units(hundredths), newsprint)
   side = F64(hundredths) / 100.0 * 18.0 / F64(em)
   shortfall = F64(black_cells(ink)) * side * side * 65_536.0 - F64(inked.applied)
   expect -0.001 < shortfall < (5.0 * side + 1.0) * (7.0 * side + 1.0)

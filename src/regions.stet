@@ -9,7 +9,7 @@ Counts is Shown {
   }
 }
 
-// A piece of ink, a hole, or the white around the letter.
+// A piece of ink, a hole, or the white around the letter. Its cells are in the framed picture.
 pub data Region { is_ink: Bool, cells: List<Cell> }
 
 // A region's label is its position in `all`.
@@ -164,7 +164,7 @@ fn divide(picture: Bitmap) -> Regions {
 }
 
 // The picture gets a white frame, so that all the white that reaches an edge is one region, and the
-// first. A region's cells include the frame, so they count from 1, as rows and columns do.
+// first.
 pub fn find(picture: Bitmap) -> Regions {
   divide(grid.filled_by(picture.width + 2, picture.height() + 2, cell => {
     grid.is_ink(picture, Cell { x: cell.x - 1, y: cell.y - 1 })
@@ -183,5 +183,7 @@ pub fn Regions.counts(self) -> Counts {
   }
 }
 
-// Returns the top left cell of a piece or a hole, in the picture that was passed to `find`.
-pub fn Region.first_cell(self) -> Cell { Cell { x: @cells[0].x - 1, y: @cells[0].y - 1 } }
+// Returns the cells of a piece or a hole in the picture that was passed to `find`, top left first.
+pub fn Region.picture_cells(self) -> List<Cell> {
+  @cells.map(cell => Cell { x: cell.x - 1, y: cell.y - 1 })
+}

@@ -4,7 +4,7 @@ import ./letters { Letter }
 import ./regions
 
 pub fn counts(letters: [Letter]) -> Text {
-  var rows: List<List<Text>> = [["letter", "variant", "pieces", "holes", "marks"]]
+  var rows: List<List<Text>> = [["letter", "variant", "pieces", "holes", "gaps"]]
   for letter in letters {
     for variant in letter.variants {
       drawn = regions.find(variant.ink).counts()
@@ -13,7 +13,7 @@ pub fn counts(letters: [Letter]) -> Text {
         variant.name,
         "{drawn.pieces}",
         "{drawn.holes}",
-        "{variant.marks.size}",
+        "{variant.gaps.size}",
       ])
     }
   }

@@ -20,7 +20,7 @@ expect_text() {
 
 printf 'em 8\nletter o plain\n###\n#.#\n###\n' > letters
 expect_exit 0 "$PROGRAM" count letters
-expect_text out 'o       plain         1      1      0'
+expect_text out 'o       plain         1      1     0'
 
 expect_exit 2 "$PROGRAM" count missing
 expect_text err 'no such file or folder'

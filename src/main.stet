@@ -3,15 +3,36 @@ import cli
 import io
 import system
 import ./letters { Letter }
+import ./paper { Paper, Stock }
+import ./press { Points }
 import ./report
+import ./sizes { Sizes }
+import ./trials
 
 // Soaks ink from letter shapes into paper, and finds how small each variant survives.
-data Options { command: Command }
+data Options {
+  stocks: List<Stock>,  // only this kind of paper
+  sheets: Sheets = 3,   // how many papers of each stock
+  seed: u32 = 1,        // the seed of each stock's first paper; the others count up from it
+  command: Command,
+}
 
 type Command =
-  | count(file: cli.File)  // count the pieces and holes in each drawing
+  | count(file: cli.File)         // count the pieces, holes and marked gaps in each drawing
+  | rank(file: cli.File, Survey)  // find where each variant fails, and rank the variants
 
-Options is cli.Cli { command as "COMMAND" }
+data Survey {
+  letters: List<Text>,           // only this letter
+  sizes: Sizes = Sizes.usual(),  // the print sizes in points
+}
+
+type Sheets = u16 where it >= 1, "has to be at least 1"
+
+Options is cli.Cli {
+  stocks as "--stock", sheets as "--sheets N", seed as "--seed N", command as "COMMAND"
+}
+
+Survey is cli.Cli { letters as "--letter NAME", sizes as "--sizes LIST" }
 
 // Something that the user has to put right before the command can run.
 type Refusal { message: Text }
@@ -23,9 +44,51 @@ fn read_letters(file: cli.File) -> List<Letter> {
   }
 }
 
+fn Options.papers(self) -> List<Paper> {
+  var papers = List<Paper>()
+  for stock in Stock.all {
+    if not @stocks.is_empty() and not @stocks.has(stock) { continue }
+    for sheet in 0..Int(@sheets) { papers.push(Paper { stock, seed: Int(@seed) + sheet }) }
+  }
+
+  papers
+}
+
+fn find_letter(all: [Letter], name: Str) -> Letter {
+  wanted = letters.normal_name(name)
+  all.first_where(letter => letter.name == wanted)
+    else fail Refusal { message: "the file has no letter {name}" }
+}
+
+fn check_fit(letter: Letter, size: Points) {
+  for variant in letter.variants {
+    if press.fits(variant, size) { continue }
+    fail Refusal {
+      message: "at {press.size_text(size)} pt, {letter.name} {variant.name} is over {press.longest_side_points} pt across, which is too large to simulate",
+    }
+  }
+}
+
+fn Survey.chosen_letters(self, file: cli.File) -> List<Letter> {
+  all = read_letters(file)
+  chosen = if @letters.is_empty() { all } else { @letters.map(name => find_letter(all, name)) }
+  for letter in chosen { check_fit(letter, @sizes.largest_first[0]) }
+  chosen
+}
+
+fn rank(file: cli.File, survey: Survey, papers: [Paper]) {
+  chosen = survey.chosen_letters(file)
+  io.write_stdout(report.heading(papers))
+  for letter in chosen {
+    scores = trials.score(letter, survey.sizes.largest_first, papers)
+    io.write_stdout(report.ranking(letter, scores, papers))
+  }
+}
+
 fn run(options: Options) {
   match options.command {
     :count(file) => io.write_stdout(report.counts(read_letters(file)))
+    :rank(file, survey) => rank(file, survey, options.papers())
   }
 }
 

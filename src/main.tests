@@ -3,8 +3,16 @@ import server/scenarios { CommandResult, run_command }
 
 const sample: [u8] = embed "../examples/letters.txt"
 
+// A bar with nothing to lose, a variant that's cut in two, and a hairline that's too thin to print.
+const odd_letters =
+  "em 20\nletter l bar\n#\n#\n#\nletter l cut\n#\n.\n#\nem 2000\nletter l hair\n#\n"
+
 fn with_tool(scene: fn()) {
-  files: [(Str, [u8])] = [("letters", sample), ("bad", "em 8\nletter a b\n##\n#\n")]
+  files: [(Str, [u8])] = [
+    ("letters", sample),
+    ("odd", odd_letters),
+    ("bad", "em 8\nletter a b\n##\n#\n"),
+  ]
   scenarios.run(main, autostart: false, files: files, scene)
 }
 
@@ -36,5 +44,63 @@ test "a file that's missing or wrong is refused" with scenarios {
     expect run_command("count x") == refused("x: no such file or folder")
     expect run_command("count bad")
       == refused("bad:4: this row isn't as wide as the first row of its grid")
+  })
+}
+
+test "rank says when each accent fuses, and puts the deep traps first" with scenarios {
+  expected = """
+    Test papers: newsprint 1 to 2
+    A size is ok if every paper keeps the shape. Otherwise it shows how many did.
+
+    == ñ: 2 pieces, 0 holes ==
+
+    rank  variant  survives to   7    5    4
+       1  deep     4 pt         ok   ok   ok
+       2  plain    7 pt         ok  1/2  0/2
+       2  notched  7 pt         ok  1/2  0/2
+
+    plain    5 pt  an accent or other piece fuses (row 1, column 5), on newsprint 2
+             4 pt  a gap seals into a new hole (row 5, column 8), on 2 papers, such as newsprint 1
+    notched  5 pt  an accent or other piece fuses (row 1, column 5), on newsprint 2
+
+    """
+  with_tool(() => {
+    command = "rank letters --letter n\u{303} --sizes 4,7,5 --stock newsprint --sheets 2"
+    expect run_command(command) == CommandResult { stdout: expected }
+  })
+}
+
+test "rank warns of drawings whose ranks may mislead" with scenarios {
+  expected = """
+    Test papers: book 7
+    A size is ok if every paper keeps the shape. Otherwise it shows how many did.
+
+    == l: 1 piece, 0 holes ==
+    Note: bar could pass as a blot. Mark its open gaps with + to test them.
+    Note: cut is drawn with 2 pieces, 0 holes, and is judged against that.
+    Note: hair could pass as a blot. Mark its open gaps with + to test them.
+
+    rank  variant  survives to   12    9
+       1  bar      9 pt          ok   ok
+       1  cut      9 pt          ok   ok
+       3  hair     no size      0/1  0/1
+
+    hair  12 pt  a piece vanishes (row 1, column 1), on book 7
+
+    """
+  with_tool(() => {
+    command = "rank odd --sizes 12,9 --stock book --sheets 1 --seed 7"
+    expect run_command(command) == CommandResult { stdout: expected }
+  })
+}
+
+test "a request that can't be met is refused before anything is printed" with scenarios {
+  with_tool(() => {
+    expect run_command("rank letters --letter m --letter q") == refused("the file has no letter q")
+    expect run_command("rank letters --sizes 5,300")
+      == refused("at 300 pt, m plain is over 144 pt across, which is too large to simulate")
+    expect run_command("rank letters --sheets 0")
+      == refused("--sheets: has to be at least 1 (see --help)")
+    expect run_command("rank letters --sizes 0").exit_code == 2
   })
 }

@@ -5,7 +5,8 @@ import ./paper { Paper, cells_per_point }
 import ./sheet { Ink, Sheet, full_film }
 
 // A print size, in points.
-pub type Points = Decimal(2) where it > 0, "has to be above 0"
+pub type Points = Hundredths where it > 0
+pub type Hundredths = Decimal(2)
 
 pub fn size_text(size: Points) -> Text { size.text().without_trailing_zeros() }
 

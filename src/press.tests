@@ -15,12 +15,12 @@ test "a cell gets ink for the share of it that's covered" {
   expect film.rows[margin + 1][margin - 1..margin + 3] == [0, 32_768, 16_384, 0]
 }
 
-type Hundredths = Int where 1 <= it <= 400
+type SmallSize = Int where 1 <= it <= 400
 type SmallEm = Em where 6 <= it <= 200
 
 test "the ink applied is the letter's area, less under one unit a cell" (
   em: SmallEm,
-  hundredths: Hundredths,
+  hundredths: SmallSize,
   seed: Int,
 ) {
   var rng = random.new(seed)

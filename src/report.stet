@@ -1,7 +1,11 @@
 // Words the results for the terminal.
 import unicode
+import ./faults { Fault }
 import ./letters { Letter }
+import ./paper { Paper }
+import ./press { size_text }
 import ./regions
+import ./trials { Score, Trial }
 
 pub fn counts(letters: [Letter]) -> Text {
   var rows: List<List<Text>> = [["letter", "variant", "pieces", "holes", "gaps"]]
@@ -19,4 +23,104 @@ pub fn counts(letters: [Letter]) -> Text {
   }
 
   unicode.format_table(rows, [:left, :left, :right, :right, :right])
+}
+
+pub fn heading(papers: [Paper]) -> Text {
+  stocks = papers.group_by(paper => paper.stock).map((stock, sheets) => {
+    last = if sheets.size > 1 { " to {sheets[sheets.size - 1].seed}" } else { "" }
+    "{stock.name} {sheets[0].seed}{last}"
+  })
+
+  "Test papers: {stocks.join(", ")}\nA size is ok if every paper keeps the shape. Otherwise it shows how many did.\n"
+}
+
+pub fn survival_text(score: Score) -> Text {
+  size = score.smallest else return "no size"
+  "{size_text(size)} pt"
+}
+
+fn trial_text(trial: Trial) -> Text {
+  if trial.passes() { "ok" } else { "{trial.sound_prints()}/{trial.outcomes.size}" }
+}
+
+fn ranking_table(scores: [Score]) -> Text {
+  var rows: List<List<Text>> = [["rank", "variant", "survives to"]]
+  var alignments: List<unicode.Align> = [:right, :left, :left]
+  for trial in scores[0].trials {
+    rows[0].push(size_text(trial.size))
+    alignments.push(:right)
+  }
+
+  for score in scores {
+    start: List<Text> = ["{score.rank_among(scores)}", score.variant, survival_text(score)]
+    rows.push(start + score.trials.map(trial => trial_text(trial)))
+  }
+
+  unicode.format_table(rows, alignments)
+}
+
+pub fn fault_text(fault: Fault) -> Text {
+  at = fault.at else return fault.damage.message
+  "{fault.damage.message} (row {at.y + 1}, column {at.x + 1})"
+}
+
+// A gap seals at a slightly different place on every paper, so all new holes are one event.
+fn is_same_event(a: Fault, b: Fault) -> Bool {
+  a.damage == b.damage and (a.at == b.at or a.damage == :new_hole)
+}
+
+// Returns a row for each thing that goes wrong, at the largest size where it does.
+fn event_rows(score: Score, papers: [Paper]) -> List<List<Text>> {
+  var rows = List<List<Text>>(), seen = List<Fault>()
+  for trial in score.trials {
+    for index, outcome in trial.outcomes {
+      for fault in outcome.faults {
+        if seen.any(earlier => is_same_event(earlier, fault)) { continue }
+        hits = trial.outcomes.count(each => each.faults.any(other => is_same_event(other, fault)))
+        how_many = if hits > 1 { "{hits} papers, such as " } else { "" }
+        name: Text = if seen.is_empty() { score.variant } else { "" }
+        rows.push([
+          name,
+          "{size_text(trial.size)} pt",
+          "{fault_text(fault)}, on {how_many}{papers[index]}",
+        ])
+        seen.push(fault)
+      }
+    }
+  }
+
+  rows
+}
+
+// Warns of drawings whose ranks don't mean what they seem to.
+fn cautions(letter: Letter) -> Text {
+  var text = ""
+  first = regions.find(letter.variants[0].ink).counts()
+  for variant in letter.variants {
+    drawn = regions.find(variant.ink).counts()
+    if drawn != first {
+      text.add("Note: {variant.name} is drawn with {drawn}, and is judged against that.\n")
+    }
+
+    if drawn.pieces == 1 and drawn.holes == 0 and variant.gaps.is_empty() {
+      text.add(
+        "Note: {variant.name} could pass as a blot. Mark its open gaps with + to test them.\n"
+      )
+    }
+  }
+
+  text
+}
+
+// `scores` are the letter's, best first, and each has its largest size first.
+pub fn ranking(letter: Letter, scores: [Score], papers: [Paper]) -> Text {
+  title =
+    "\n== {letter.name}: {regions.find(letter.variants[0].ink).counts()} ==\n{cautions(letter)}"
+  var sections: List<Text> = [title, ranking_table(scores)]
+  events = scores.flat_map(score => event_rows(score, papers))
+  if not events.is_empty() {
+    sections.push(unicode.format_table(events, [:left, :right, :left]))
+  }
+
+  sections.join("\n")
 }

@@ -22,6 +22,12 @@ printf 'em 8\nletter o plain\n###\n#.#\n###\n' > letters
 expect_exit 0 "$PROGRAM" count letters
 expect_text out 'o       plain         1      1     0'
 
+expect_exit 0 "$PROGRAM" rank letters
+expect_text out 'a hole closes (row 2, column 2)'
+mv out first
+expect_exit 0 "$PROGRAM" rank letters
+diff first out
+
 expect_exit 2 "$PROGRAM" count missing
 expect_text err 'no such file or folder'
 

@@ -1,0 +1,28 @@
+// The list of print sizes to test, as it's written on the command line.
+import ./press { Hundredths, Points, size_text }
+
+pub type Sizes { pub readonly largest_first: List<Points> }
+
+pub fn Sizes.usual() -> Sizes {
+  Sizes { largest_first: [12, 10, 9, 8, 7, 6.5, 6, 5.5, 5, 4.5, 4, 3.5, 3] }
+}
+
+Sizes is Shown {
+  fn text(self) -> Text { @largest_first.map(size => size_text(size)).join(",") }
+}
+
+pub Sizes is FromText {
+  misfit = "has to be sizes above 0 with at most two decimals, such as 9,6,4.25"
+
+  fn read(text: Str) -> Sizes? {
+    var sizes = List<Points>()
+    for word in text.split(',') {
+      sizes.push_unique(try Points.of(try Hundredths.read(word.trim())))
+    }
+
+    Sizes { largest_first: sizes.sorted().reversed() }
+  }
+}
+
+expect Sizes.read("4.25, 9,6,9.0")?.largest_first == [9, 6, 4.25]
+expect Sizes.read(each("", "9,", "0", "-1", "x", "1.005")) is none

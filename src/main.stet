@@ -8,6 +8,7 @@ import ./press { Points }
 import ./report
 import ./sizes { Sizes }
 import ./trials
+import ./views
 
 // Soaks ink from letter shapes into paper, and finds how small each variant survives.
 data Options {
@@ -20,10 +21,13 @@ data Options {
 type Command =
   | count(file: cli.File)         // count the pieces, holes and marked gaps in each drawing
   | rank(file: cli.File, Survey)  // find where each variant fails, and rank the variants
+  // show a letter's variants as printed at one size
+  | show(file: cli.File, letter: Text, size: Points)
 
 data Survey {
   letters: List<Text>,           // only this letter
   sizes: Sizes = Sizes.usual(),  // the print sizes in points
+  no_pictures: Bool,             // leave out the printed shapes
 }
 
 type Sheets = u16 where it >= 1, "has to be at least 1"
@@ -82,12 +86,20 @@ fn rank(file: cli.File, survey: Survey, papers: [Paper]) {
   for letter in chosen {
     scores = trials.score(letter, survey.sizes.largest_first, papers)
     io.write_stdout(report.ranking(letter, scores, papers))
+    if not survey.no_pictures {
+      io.write_stdout("\n" + views.printed_shapes(letter, trials.deciding_size(scores), papers))
+    }
   }
 }
 
 fn run(options: Options) {
   match options.command {
     :count(file) => io.write_stdout(report.counts(read_letters(file)))
+    :show(file, name, size) => {
+      letter = find_letter(read_letters(file), name)
+      check_fit(letter, size)
+      io.write_stdout(views.printed_shapes(letter, size, options.papers()))
+    }
     :rank(file, survey) => rank(file, survey, options.papers())
   }
 }

@@ -7,9 +7,12 @@ const sample: [u8] = embed "../examples/letters.txt"
 const odd_letters =
   "em 20\nletter l bar\n#\n#\n#\nletter l cut\n#\n.\n#\nem 2000\nletter l hair\n#\n"
 
+const rings = "em 10\nletter o tight\n###\n#.#\n###\nletter o open\n####\n#..#\n#..#\n####\n"
+
 fn with_tool(scene: fn()) {
   files: [(Str, [u8])] = [
     ("letters", sample),
+    ("rings", rings),
     ("odd", odd_letters),
     ("bad", "em 8\nletter a b\n##\n#\n"),
   ]
@@ -65,7 +68,8 @@ test "rank says when each accent fuses, and puts the deep traps first" with scen
 
     """
   with_tool(() => {
-    command = "rank letters --letter n\u{303} --sizes 4,7,5 --stock newsprint --sheets 2"
+    command =
+      "rank letters --letter n\u{303} --sizes 4,7,5 --stock newsprint --sheets 2 --no-pictures"
     expect run_command(command) == CommandResult { stdout: expected }
   })
 }
@@ -89,7 +93,7 @@ test "rank warns of drawings whose ranks may mislead" with scenarios {
 
     """
   with_tool(() => {
-    command = "rank odd --sizes 12,9 --stock book --sheets 1 --seed 7"
+    command = "rank odd --sizes 12,9 --stock book --sheets 1 --seed 7 --no-pictures"
     expect run_command(command) == CommandResult { stdout: expected }
   })
 }
@@ -102,5 +106,29 @@ test "a request that can't be met is refused before anything is printed" with sc
     expect run_command("rank letters --sheets 0")
       == refused("--sheets: has to be at least 1 (see --help)")
     expect run_command("rank letters --sizes 0").exit_code == 2
+  })
+}
+
+test "show sets the printed shapes side by side, and rank ends with the same view" with scenarios {
+  expected = """
+    o at 3 pt on newsprint 2
+
+    tight: fails on 2 of 2   open: passes
+    1 piece, 0 holes         1 piece, 1 hole
+     ⣠⣶⣶⣶⣿⣷⣶⣶⣤                ⣠⣶⣶⣶⣾⣷⣶⣶⣾⣶⣶⣄
+    ⢸⣿⣿⣿⣿⣿⣿⣿⣿⣿⡇              ⢸⣿⣿⣿⣿⣿⣿⣿⣿⣿⣿⣿⣿⡆
+    ⢸⣿⣿⣿⣿⣿⣿⣿⣿⣿⣧              ⢸⣿⣿⣿⣿⣿⠿⣿⣿⣿⣿⣿⣿⡇
+    ⢸⣿⣿⣿⣿⣿⣿⣿⣿⣿⣿              ⢸⣿⣿⣿⣿⣇ ⢨⣿⣿⣿⣿⣿⡇
+    ⠸⣿⣿⣿⣿⣿⣿⣿⣿⣿⠏              ⢻⣿⣿⣿⣿⣿⣿⣿⣿⣿⣿⣿⣿⡇
+      ⠉⠙⠛⠛⠛⠛⠉⠁               ⢸⣿⣿⣿⣿⣿⣿⣿⣿⣿⣿⣿⣿⠇
+                              ⠙⠛⠿⠿⠿⠿⠿⠿⠿⠿⠛⠋
+    tight: a hole closes (row 2, column 2)
+
+    """
+  with_tool(() => {
+    papers = "--stock newsprint --sheets 2"
+    expect run_command("show rings o 3 {papers}") == CommandResult { stdout: expected }
+    expect run_command("rank rings --sizes 6,3,1 {papers}").stdout.ends_with(expected)
+    expect run_command("show rings o 999").exit_code == 2
   })
 }

@@ -34,9 +34,14 @@ pub fn heading(papers: [Paper]) -> Text {
   "Test papers: {stocks.join(", ")}\nA size is ok if every paper keeps the shape. Otherwise it shows how many did.\n"
 }
 
-pub fn survival_text(score: Score) -> Text {
+fn survival_text(score: Score) -> Text {
   size = score.smallest else return "no size"
   "{size_text(size)} pt"
+}
+
+pub fn verdict(trial: Trial) -> Text {
+  total = trial.outcomes.size
+  if trial.passes() { "passes" } else { "fails on {total - trial.sound_prints()} of {total}" }
 }
 
 fn trial_text(trial: Trial) -> Text {

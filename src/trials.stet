@@ -96,3 +96,23 @@ pub fn score(letter: Letter, sizes: [Points], papers: [Paper]) -> List<Score> {
 
   scores.sorted_by(each => each.rank_among(scores))
 }
+
+// Returns the position of the paper on which the most of these trials go wrong. Of equals it takes
+// the last, since the stocks run from the tightest to the most open.
+pub fn harshest_paper(trials: [Trial]) -> Size {
+  damage = List.filled_by(trials[0].outcomes.size, paper => {
+    (trials.count(trial => not is_sound(trial.outcomes[paper], trial.drawn)), paper)
+  })
+
+  damage.find_max_by(each => each) else panic("there's at least one paper")
+}
+
+// Returns the size that's most worth a look. That's the smallest that the winner survives, or if
+// they all survive that, the one where they fail. `scores` has the best first, and each has its
+// largest size first.
+pub fn deciding_size(scores: [Score]) -> Points {
+  winner = scores[0]
+  if winner.smallest is some(size) and scores.any(each => winner.beats(each)) { return size }
+  first_failure = winner.trials.first_where(trial => not trial.passes())
+  first_failure?.size else winner.trials[winner.trials.size - 1].size
+}

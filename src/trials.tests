@@ -50,3 +50,28 @@ test "a wider hole survives smaller, and a copy of a variant does exactly as wel
   expect scores[0].smallest == 5 and scores[1].smallest == 12
   expect scores[1].trials == scores[2].trials
 }
+
+test "the harshest paper is the one that spoils the most prints, or else the last" {
+  first = Trial { size: 5, drawn: ring, outcomes: [filled, filled, sound] }
+  second = Trial { size: 5, drawn: ring, outcomes: [filled, sound, sound] }
+  expect harshest_paper([first, second]) == 0
+  expect harshest_paper([first]) == 1
+}
+
+fn failing_below(limit: Points) -> Score {
+  sizes: List<Points> = [8, 6, 4]
+  trials = sizes.map(size => Trial {
+    size,
+    drawn: ring,
+    outcomes: [if size < limit { filled } else { sound }],
+  })
+
+  Score { variant: "", smallest: smallest_safe_size(trials), trials }
+}
+
+test "the deciding size tells the variants apart, or else shows how they all fail" {
+  expect deciding_size([failing_below(6), failing_below(8)]) == 6
+  expect deciding_size([failing_below(6), failing_below(6)]) == 4
+  expect deciding_size([failing_below(9)]) == 8
+  expect deciding_size([failing_below(1)]) == 4
+}

@@ -2,7 +2,7 @@
 import cli
 import io
 import system
-import ./letters { Letter }
+import ./letters { Letter, Variant }
 import ./paper { Paper, Stock }
 import ./press { Points }
 import ./report
@@ -23,6 +23,8 @@ type Command =
   | rank(file: cli.File, Survey)  // find where each variant fails, and rank the variants
   // show a letter's variants as printed at one size
   | show(file: cli.File, letter: Text, size: Points)
+  // follow one variant step by step, as its ink spreads and dries
+  | soak(file: cli.File, letter: Text, variant: Text, size: Points)
 
 data Survey {
   letters: List<Text>,           // only this letter
@@ -64,6 +66,12 @@ fn find_letter(all: [Letter], name: Str) -> Letter {
     else fail Refusal { message: "the file has no letter {name}" }
 }
 
+fn find_variant(letter: Letter, name: Str) -> Variant {
+  wanted = letters.normal_name(name)
+  letter.variants.first_where(variant => variant.name == wanted)
+    else fail Refusal { message: "{letter.name} has no variant {name}" }
+}
+
 fn check_fit(letter: Letter, size: Points) {
   for variant in letter.variants {
     if press.fits(variant, size) { continue }
@@ -99,6 +107,13 @@ fn run(options: Options) {
       letter = find_letter(read_letters(file), name)
       check_fit(letter, size)
       io.write_stdout(views.printed_shapes(letter, size, options.papers()))
+    }
+    :soak(file, name, variant, size) => {
+      letter = find_letter(read_letters(file), name)
+      check_fit(letter, size)
+      io.write_stdout(
+        views.soaking(letter.name, find_variant(letter, variant), size, options.papers())
+      )
     }
     :rank(file, survey) => rank(file, survey, options.papers())
   }

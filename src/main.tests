@@ -132,3 +132,25 @@ test "show sets the printed shapes side by side, and rank ends with the same vie
     expect run_command("show rings o 999").exit_code == 2
   })
 }
+
+test "soak shows the hole closing, and the ink totalling the same at each step" with scenarios {
+  // The ring is 8 squares of 5.4 by 5.4 cells, which is 15,288,238 units before rounding down.
+  ledger = """
+    Ink applied: 15,288,224 units
+    step         wet       dried       total
+       0  15,288,224           0  15,288,224
+       4  13,610,795   1,677,429  15,288,224
+       8  11,780,523   3,507,701  15,288,224
+      16   8,151,741   7,136,483  15,288,224
+      32   2,166,192  13,122,032  15,288,224
+      64           0  15,288,224  15,288,224
+
+    """
+  with_tool(() => {
+    output = run_command("soak rings o tight 3").stdout
+    expect output.starts_with("o tight at 3 pt on newsprint 3\n") and output.ends_with(ledger)
+    expect output.contains("\n1 piece, 1 hole   1 piece, 1 hole   1 piece, 0 holes ")
+    expect run_command("soak rings o loose 3") == refused("o has no variant loose")
+    expect run_command("soak rings o tight 999").exit_code == 2
+  })
+}

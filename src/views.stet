@@ -1,10 +1,13 @@
 // Chooses which prints to show, and captions them.
+import unicode
 import ./letters { Letter, Variant }
 import ./paper { Paper }
 import ./press { Points, size_text }
+import ./regions
 import ./report
 import ./screen { Panel }
-import ./trials { Trial }
+import ./sheet { Sheet, steps_to_dry }
+import ./trials
 
 // The variants of a letter at one size, all on the paper that treats them worst.
 pub fn printed_shapes(letter: Letter, size: Points, papers: [Paper]) -> Text {
@@ -23,4 +26,28 @@ pub fn printed_shapes(letter: Letter, size: Points, papers: [Paper]) -> Text {
   }
 
   "{letter.name} at {size_text(size)} pt on {papers[harshest]}\n\n{screen.draw(panels)}{findings}"
+}
+
+// Most of the spreading happens early, so the snapshots start close together.
+const snapshot_steps = [0, 4, 8, 16, 32, steps_to_dry]
+
+// One variant on the paper that treats it worst, from the press until its ink is dry.
+pub fn soaking(letter: Str, variant: Variant, size: Points, papers: [Paper]) -> Text {
+  paper = papers[trials.harshest_paper([trials.run(variant, size, papers)])]
+  var inked = press.stamp(variant, size, paper), panels = List<Panel>()
+  var ledger: List<List<Text>> = [["step", "wet", "dried", "total"]]
+  for step in snapshot_steps {
+    while inked.steps < step { inked.step() }
+    picture = press.appearance(inked)
+    panels.push(Panel { captions: ["step {step}", "{regions.find(picture).counts()}"], picture })
+    totals = inked.totals()
+    ledger.push(
+      [step, totals.wet, totals.dried, totals.wet + totals.dried].map(n => n.with_commas())
+    )
+  }
+
+  title = "{letter} {variant.name} at {size_text(size)} pt on {paper}"
+  applied = "Ink applied: {inked.applied.with_commas()} units"
+  amounts = unicode.format_table(ledger, [:right, :right, :right, :right])
+  "{title}\n\n{screen.draw(panels)}\n{applied}\n{amounts}"
 }

@@ -89,6 +89,19 @@ pub proof fn smaller_ranks_higher(scores: [Score], a: Score, b: Score) {
 
 // Returns the variants' scores, best first. Equals stay in the order of the file.
 pub fn score(letter: Letter, sizes: [Points], papers: [Paper]) -> List<Score> {
+  claim result.size == letter.variants.size
+
+  // Every size is tried on every paper, and no variant is credited with a size below a failure.
+  claim every each in result {
+    each.trials.size == sizes.size and every i in 0..sizes.size {
+      each.trials[i].size == sizes[i] and each.trials[i].outcomes.size == papers.size
+    }
+  }
+
+  claim every each in result {
+    if each.smallest is some(size) { survives_down_to(each.trials, size) }
+  }
+
   scores = letter.variants.map(variant => {
     trials = parallel.map(sizes, size => run(variant, size, papers))
     Score { variant: variant.name, smallest: smallest_safe_size(trials), trials }

@@ -1,0 +1,20 @@
+#!/bin/sh
+# Runs the largest letter that's allowed, from a font's finest usual grid, through the built program.
+set -eu
+
+awk 'BEGIN {
+  print "em 1000"
+  print "letter o ring"
+  for (y = 0; y < 1000; y++) {
+    row = ""
+    for (x = 0; x < 1000; x++) {
+      distance = (x - 500) ^ 2 + (y - 500) ^ 2
+      row = row (distance > 200 ^ 2 && distance < 500 ^ 2 ? "#" : ".")
+    }
+    print row
+  }
+}' > letters
+
+"$PROGRAM" rank letters --sizes 144,12,0.5 --stock newsprint --sheets 1 --no-pictures > out
+grep -q '1  ring     12 pt  *ok  *ok  *0/1$' out
+grep -q '0.5 pt  a hole closes' out

@@ -17,3 +17,20 @@
 4. A variant is never said to survive down to a size if it failed there, or at a larger one.
 5. A variant that survives smaller always ranks higher, and equals share a rank.
 6. The test is fair and repeatable: a seed gives the same fibers to every variant, in every run.
+
+## Other rules
+- A letter may be at most 144 pt wide or tall as printed, since memory grows with its area. A larger
+  one is refused before anything is printed.
+- A size is above 0 and has at most two decimals. Sizes may come in any order, and repeats are dropped.
+- An `em` is from 1 to 16,384, and a later `em` line applies to the grids after it.
+- Each variant is judged against its own drawing. `rank` notes one whose counts differ from the first
+  variant's, and one that could pass as a blot.
+- Marks that touch are one gap. It fills if the paper under the middle of any of them looks black.
+- Every grid is placed with its top left corner at the same spot on the paper.
+- Each failure is reported once, at the largest size where it happens. Its row and column are the
+  drawing's, counted from 1, and name the top left of the hole, piece or gap.
+- `show`, `soak` and the picture in `rank` use the paper that spoils the most prints, or the last of
+  equals. `rank` pictures the smallest size that the winner survives, or if all tie, where they fail.
+- Names are compared in Unicode's composed form, so both spellings of ñ match. Case matters.
+- The exit code is 0 even if variants fail, 2 for a mistake in the command or the file, and 3 if
+  output was lost.

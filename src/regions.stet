@@ -66,6 +66,7 @@ fn flood(picture: Bitmap, edit labels: Grid<Int>, start: Cell, label: Size) -> L
   var found: List<Cell> = [start], next = 0
   labels.set(start, label)
   while next < found.size {
+    // A cell is only found from one that was found before, which keeps the region joined.
     invariant found.size > 0 and found[0] == start and is_joined(picture, found)
     invariant every each in found {
       picture.has(each)

@@ -50,13 +50,49 @@ fn read_letters(file: cli.File) -> List<Letter> {
   }
 }
 
+// If the command names no stock, it asks for all of them.
+spec fn Options.asks_for(self, paper: Paper) -> Bool {
+  (@stocks.size == 0 or @stocks.has(paper.stock)) and @seed <= paper.seed < @seed + @sheets
+}
+
+// The papers go stock by stock from the tightest, and then by seed, with none repeated.
+spec fn are_in_order(papers: [Paper]) -> Bool {
+  every later, b in papers {
+    every a in papers[..later] {
+      Int(a.stock) < Int(b.stock) or (a.stock == b.stock and a.seed < b.seed)
+    }
+  }
+}
+
 fn Options.papers(self) -> List<Paper> {
+  claim every paper: Paper { result.has(paper) == @asks_for(paper) }
+  claim are_in_order(result)
+
+  // With no papers, every size would pass.
+  claim result.size > 0
+
   var papers = List<Paper>()
-  for stock in Stock.all {
+  for position, stock in Stock.all {
+    invariant are_in_order(papers)
+    invariant every paper: Paper {
+      papers.has(paper) == (@asks_for(paper) and Int(paper.stock) < position)
+    }
+
     if not @stocks.is_empty() and not @stocks.has(stock) { continue }
-    for sheet in 0..Int(@sheets) { papers.push(Paper { stock, seed: Int(@seed) + sheet }) }
+    for sheet in 0..Int(@sheets) {
+      invariant are_in_order(papers)
+      invariant every paper: Paper {
+        papers.has(paper)
+          == (@asks_for(paper)
+            and (Int(paper.stock) < position
+              or (paper.stock == stock and paper.seed < @seed + sheet)))
+      }
+
+      papers.push(Paper { stock, seed: Int(@seed) + sheet })
+    }
   }
 
+  prove @asks_for(Paper { stock: @stocks.first() else :book, seed: @seed })
   papers
 }
 
@@ -101,6 +137,11 @@ fn rank(file: cli.File, survey: Survey, papers: [Paper]) {
 }
 
 fn run(options: Options) {
+  // Every command tests on all the papers that were asked for.
+  claim before trials.score(_, _, papers) { papers == options.papers() }
+  claim before views.printed_shapes(_, _, papers) { papers == options.papers() }
+  claim before views.soaking(_, _, _, papers) { papers == options.papers() }
+
   match options.command {
     :count(file) => io.write_stdout(report.counts(read_letters(file)))
     :show(file, name, size) => {

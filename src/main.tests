@@ -23,6 +23,10 @@ fn refused(message: Str) -> CommandResult {
   CommandResult { exit_code: 2, stderr: "inkspread: {message}\n" }
 }
 
+fn has_row(output: Str, words: [Str]) -> Bool {
+  output.lines().any(line => line.words().list() == words)
+}
+
 test "count lists every variant" with scenarios {
   expected = """
     letter  variant  pieces  holes  gaps
@@ -71,6 +75,37 @@ test "rank says when each accent fuses, and puts the deep traps first" with scen
     command =
       "rank letters --letter n\u{303} --sizes 4,7,5 --stock newsprint --sheets 2 --no-pictures"
     expect run_command(command) == CommandResult { stdout: expected }
+  })
+}
+
+test "rank tries three papers of every stock, or else just those asked for" with scenarios {
+  (options, listed, verdict) = each(
+    ("", "coated 1 to 3, book 1 to 3, newsprint 1 to 3", "0/9"),
+    ("--sheets 12", "coated 1 to 12, book 1 to 12, newsprint 1 to 12", "0/36"),
+    (
+      "--stock newsprint --stock coated --stock newsprint",
+      "coated 1 to 3, newsprint 1 to 3",
+      "0/6",
+    ),
+    ("--stock book --seed 4294967295 --sheets 2", "book 4294967295 to 4294967296", "0/2"),
+  )
+  with_tool(() => {
+    output = run_command("rank rings --sizes 0.5 --no-pictures {options}").stdout
+    expect output.starts_with("Test papers: {listed}\n")
+    expect has_row(output, ["1", "tight", "no", "size", verdict])
+  })
+}
+
+test "many sheets pass or fail together just as they do one at a time" with scenarios {
+  with_tool(() => {
+    command = "rank rings --sizes 5 --stock newsprint --no-pictures"
+    seeds: List<Int> = [1, 2, 3, 4, 5, 6, 7, 8]
+    spoiled = seeds.filter(seed => {
+      run_command("{command} --seed {seed} --sheets 1").stdout.contains("a hole closes")
+    })
+
+    expect spoiled == [2, 5, 8]
+    expect has_row(run_command("{command} --sheets 8").stdout, ["2", "tight", "no", "size", "5/8"])
   })
 }
 

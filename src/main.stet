@@ -125,6 +125,8 @@ fn Survey.chosen_letters(self, file: cli.File) -> List<Letter> {
 }
 
 fn rank(file: cli.File, survey: Survey, papers: [Paper]) {
+  claim before trials.score(_, sizes, _) { sizes == survey.sizes.largest_first }
+
   chosen = survey.chosen_letters(file)
   io.write_stdout(report.heading(papers))
   for letter in chosen {

@@ -25,15 +25,29 @@ pub fn Trial.passes(self) -> Bool {
   @outcomes.all(outcome => is_sound(outcome, @drawn))
 }
 
+// The trial holds what became of this variant's own drawing at this size, on each of these papers.
+spec fn is_trial_of(trial: Trial, variant: Variant, size: Points, papers: [Paper]) -> Bool {
+  drawn = regions.find(variant.ink)
+  trial.size == size
+    and trial.drawn == drawn.counts()
+    and trial.outcomes.size == papers.size
+    and every i, paper in papers {
+      trial.outcomes[i]
+        == faults.inspect(variant, drawn, Scale(variant, size), press.print(variant, size, paper))
+    }
+}
+
+spec fn keeps_counts(variant: Variant, size: Points, papers: [Paper]) -> Bool {
+  every paper in papers {
+    regions.find(press.print(variant, size, paper)).counts() == regions.find(variant.ink).counts()
+  }
+}
+
 pub fn run(variant: Variant, size: Points, papers: [Paper]) -> Trial {
-  claim result.size == size and result.outcomes.size == papers.size
+  claim is_trial_of(result, variant, size, papers)
 
   // No paper that changes a count is overlooked.
-  claim if result.passes() {
-    every paper in papers {
-      regions.find(press.print(variant, size, paper)).counts() == regions.find(variant.ink).counts()
-    }
-  }
+  claim if result.passes() { keeps_counts(variant, size, papers) }
 
   drawn = regions.find(variant.ink)
   outcomes = parallel.map(papers, paper => {
@@ -49,16 +63,21 @@ spec fn survives_down_to(trials: [Trial], size: Points) -> Bool {
   }
 }
 
+// It's a size that was tried and survived, and it's only none if there's no such size.
+spec fn is_smallest_survived(smallest: Points?, trials: [Trial]) -> Bool {
+  (smallest is none
+      or (smallest is some(size)
+        and survives_down_to(trials, size)
+        and trials.any(trial => trial.size == size)))
+    and every trial in trials {
+      if survives_down_to(trials, trial.size) { smallest is some(size) and size <= trial.size }
+    }
+}
+
 // Returns the smallest size that passes along with all those above it. A pass below a failure is
 // luck, and doesn't count.
 fn smallest_safe_size(trials: [Trial]) -> Points? {
-  claim if result is some(size) {
-    survives_down_to(trials, size) and trials.any(trial => trial.size == size)
-  }
-
-  claim every trial in trials {
-    if survives_down_to(trials, trial.size) { result is some(size) and size <= trial.size }
-  }
+  claim is_smallest_survived(result, trials)
 
   safe = trials.filter(trial => trials.all(other => other.size < trial.size or other.passes()))
   safe.map(trial => trial.size).min()
@@ -87,9 +106,29 @@ pub proof fn smaller_ranks_higher(scores: [Score], a: Score, b: Score) {
   }
 }
 
+fn score_variant(variant: Variant, sizes: [Points], papers: [Paper]) -> Score {
+  claim result.variant == variant.name and result.trials.size == sizes.size
+  claim every i, size in sizes { is_trial_of(result.trials[i], variant, size, papers) }
+  claim is_smallest_survived(result.smallest, result.trials)
+
+  // A designer is never told that a size is safe if a paper changes a count there or above it.
+  claim if result.smallest is some(smallest) {
+    every size in sizes {
+      if size >= smallest { keeps_counts(variant, size, papers) }
+    }
+  }
+
+  trials = parallel.map(sizes, size => run(variant, size, papers))
+  Score { variant: variant.name, smallest: smallest_safe_size(trials), trials }
+}
+
 // Returns the variants' scores, best first. Equals stay in the order of the file.
 pub fn score(letter: Letter, sizes: [Points], papers: [Paper]) -> List<Score> {
-  claim result.size == letter.variants.size
+  // Each variant has one score, which is its own.
+  claim is_permutation(
+    result,
+    letter.variants.map(variant => score_variant(variant, sizes, papers)),
+  )
 
   // Every size is tried on every paper, and no variant is credited with a size below a failure.
   claim every each in result {
@@ -98,15 +137,9 @@ pub fn score(letter: Letter, sizes: [Points], papers: [Paper]) -> List<Score> {
     }
   }
 
-  claim every each in result {
-    if each.smallest is some(size) { survives_down_to(each.trials, size) }
-  }
+  claim every each in result { is_smallest_survived(each.smallest, each.trials) }
 
-  scores = letter.variants.map(variant => {
-    trials = parallel.map(sizes, size => run(variant, size, papers))
-    Score { variant: variant.name, smallest: smallest_safe_size(trials), trials }
-  })
-
+  scores = letter.variants.map(variant => score_variant(variant, sizes, papers))
   scores.sorted_by(each => each.rank_among(scores))
 }
 

@@ -1,4 +1,6 @@
 import ./faults { Fault }
+import ./grid
+import ./paper { Stock }
 import ./pictures { variant }
 
 const ring = Counts { pieces: 1, holes: 1 }
@@ -49,6 +51,32 @@ test "a wider hole survives smaller, and a copy of a variant does exactly as wel
   expect scores.map(each => each.variant) == ["wide", "narrow", "twin"]
   expect scores[0].smallest == 5 and scores[1].smallest == 12
   expect scores[1].trials == scores[2].trials
+}
+
+// A square ring with a hole of this width, and walls that are two cells thick.
+fn ring_with_hole(width: Size) -> Variant {
+  ink = grid.filled_by(width + 4, width + 4, cell => {
+    not (2 <= cell.x < width + 2 and 2 <= cell.y < width + 2)
+  })
+
+  Variant { name: "{width}", em: 20, ink, gaps: [] }
+}
+
+test "each of many variants is scored on its own drawing, and on every paper" {
+  widths: List<Size> = [2, 9, 1, 4, 5, 3]
+  variants = widths.map(width => ring_with_hole(width))
+  sizes: List<Points> = [6, 4, 3, 2, 1.5]
+  papers = List.filled_by(5, seed => Paper { stock: Stock.all[seed % 3], seed })
+  scores = score(Letter { name: "o", variants }, sizes, papers)
+  expect scores.map(each => each.variant) == ["9", "5", "4", "3", "2", "1"]
+  expect scores.map(each => each.smallest) == [1.5, 2, 3, 4, 6, none]
+  for each in scores {
+    drawing = variants.first_where(other => other.name == each.variant) else panic("it's listed")
+    for index, size in sizes {
+      expect each.trials[index].outcomes
+        == papers.map(paper => run(drawing, size, [paper]).outcomes[0])
+    }
+  }
 }
 
 test "the harshest paper is the one that spoils the most prints, or else the last" {

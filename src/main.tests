@@ -1,5 +1,5 @@
 // These tests run the real main on a simulated machine.
-import server/scenarios { CommandResult, run_command }
+import server/scenarios { CommandResult, run_command, write_file }
 
 const sample: [u8] = embed "../examples/letters.txt"
 
@@ -106,6 +106,39 @@ test "many sheets pass or fail together just as they do one at a time" with scen
 
     expect spoiled == [2, 5, 8]
     expect has_row(run_command("{command} --sheets 8").stdout, ["2", "tight", "no", "size", "5/8"])
+  })
+}
+
+// A variant of o, whose square hole has this width.
+fn ring_lines(name: Str, width: Size) -> Text {
+  wall = "#".repeat(width + 4) + "\n"
+  middle = "##{".".repeat(width)}##\n"
+  "letter o {name}\n{wall.repeat(2)}{middle.repeat(width)}{wall.repeat(2)}"
+}
+
+test "rank lists many variants best first, and equals in the file's order" with scenarios {
+  widths: List<Size> = [2, 9, 1, 3, 4, 5, 2, 3, 1]
+  drawings = List.filled_by(widths.size, i => ring_lines("abcdefghi"[i..i + 1], widths[i]))
+  table = """
+    rank  variant  survives to    6    4    3    2  1.5
+       1  b        1.5 pt        ok   ok   ok   ok   ok
+       2  f        2 pt          ok   ok   ok   ok  3/6
+       3  e        3 pt          ok   ok   ok  4/6  2/6
+       4  d        4 pt          ok   ok  4/6  2/6  0/6
+       4  h        4 pt          ok   ok  4/6  2/6  0/6
+       6  a        6 pt          ok  3/6  1/6  0/6  0/6
+       6  g        6 pt          ok  3/6  1/6  0/6  0/6
+       8  c        no size      2/6  0/6  0/6  0/6  0/6
+       8  i        no size      2/6  0/6  0/6  0/6  0/6
+
+    """
+  with_tool(() => {
+    write_file("many", "em 20\n{drawings.join("")}")
+    output = run_command("rank many --sizes 6,4,3,2,1.5 --sheets 2").stdout
+    expect output.contains("\n\n{table}\n")
+
+    // Each has its picture too.
+    expect output.contains("b: passes") and output.count(": fails on ") == 8
   })
 }
 

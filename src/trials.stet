@@ -86,6 +86,11 @@ fn smallest_safe_size(trials: [Trial]) -> Points? {
 // `smallest` is none if the variant fails at the largest size.
 pub data Score { variant: Text, trials: List<Trial>, smallest: Points? }
 
+// Surviving any size is better than surviving none.
+spec fn survives_smaller(a: Score, b: Score) -> Bool {
+  a.smallest is some(size) and (b.smallest is none or (b.smallest is some(other) and size < other))
+}
+
 fn Score.beats(self, other: Score) -> Bool {
   size = @smallest else return false
   other_size = other.smallest else return true
@@ -94,16 +99,43 @@ fn Score.beats(self, other: Score) -> Bool {
 
 // The best rank is 1. Variants that survive equally share a rank.
 pub fn Score.rank_among(self, rivals: [Score]) -> Int {
+  claim result == 1 + rivals.count(rival => survives_smaller(rival, self))
+
   1 + rivals.count(rival => rival.beats(self))
 }
 
 pub proof fn smaller_ranks_higher(scores: [Score], a: Score, b: Score) {
   require scores.has(a)
   claim if a.smallest == b.smallest { a.rank_among(scores) == b.rank_among(scores) }
-  claim if a.smallest is some(size)
-      and (b.smallest is none or (b.smallest is some(other) and size < other)) {
-    a.rank_among(scores) < b.rank_among(scores)
+  claim if survives_smaller(a, b) { a.rank_among(scores) < b.rank_among(scores) }
+}
+
+// No score is listed below one that it survives smaller than.
+pub spec fn is_best_first(scores: [Score]) -> Bool {
+  every later in 0..scores.size {
+    every earlier in 0..later { not survives_smaller(scores[later], scores[earlier]) }
   }
+}
+
+fn best_first(scores: [Score]) -> List<Score> {
+  claim is_permutation(result, scores) and is_best_first(result)
+
+  // Equals stay in the order that they came in.
+  claim every later in 0..result.size {
+    every earlier in 0..later {
+      if result[earlier].smallest == result[later].smallest {
+        appears_before(scores, result[earlier], result[later])
+      }
+    }
+  }
+
+  prove every a in scores {
+    every b in scores {
+      if survives_smaller(a, b) { a.rank_among(scores) < b.rank_among(scores) }
+    }
+  }
+
+  scores.sorted_by(each => each.rank_among(scores))
 }
 
 fn score_variant(variant: Variant, sizes: [Points], papers: [Paper]) -> Score {
@@ -138,9 +170,9 @@ pub fn score(letter: Letter, sizes: [Points], papers: [Paper]) -> List<Score> {
   }
 
   claim every each in result { is_smallest_survived(each.smallest, each.trials) }
+  claim is_best_first(result)
 
-  scores = letter.variants.map(variant => score_variant(variant, sizes, papers))
-  scores.sorted_by(each => each.rank_among(scores))
+  best_first(letter.variants.map(variant => score_variant(variant, sizes, papers)))
 }
 
 // Returns the position of the paper on which the most of these trials go wrong. Of equals it takes

@@ -142,6 +142,28 @@ test "rank lists many variants best first, and equals in the file's order" with 
   })
 }
 
+test "two holes, or two accents, are each reported at their own size" with scenarios {
+  eight = "######## ######## ###..### ###..### ######## ######## ##....## ##....## ##....## ##....## ######## ########"
+  dotted =
+    "###...... ###...... ###...### ......### ......### ......... ......... ######### #########"
+  holes = """
+    uneven  3 pt  a hole closes (row 3, column 4), on 2 papers, such as book 1
+            2 pt  a hole closes (row 7, column 3), on book 1
+
+    """
+  accents = """
+    uneven  2 pt  an accent or other piece fuses (row 3, column 7), on 2 papers, such as book 1
+            1 pt  an accent or other piece fuses (row 1, column 1), on book 1
+
+    """
+  (drawing, failures) = each((eight, holes), (dotted, accents))
+  with_tool(() => {
+    write_file("pair", "em 20\nletter x uneven\n{drawing.replace(" ", "\n")}")
+    command = "rank pair --sizes 1,8,2,6,3,4 --stock book --sheets 2 --no-pictures"
+    expect run_command(command).stdout.ends_with("\n\n{failures}")
+  })
+}
+
 test "rank warns of drawings whose ranks may mislead" with scenarios {
   expected = """
     Test papers: book 7

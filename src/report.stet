@@ -1,5 +1,6 @@
 // Words the results for the terminal.
 import unicode
+import ./events { first_events, is_same_event }
 import ./faults { Fault }
 import ./letters { Letter }
 import ./paper { Paper }
@@ -69,29 +70,19 @@ pub fn fault_text(fault: Fault) -> Text {
   "{fault.damage.message} (row {at.y + 1}, column {at.x + 1})"
 }
 
-// A gap seals at a slightly different place on every paper, so all new holes are one event.
-fn is_same_event(a: Fault, b: Fault) -> Bool {
-  a.damage == b.damage and (a.at == b.at or a.damage == :new_hole)
-}
-
 // Returns a row for each thing that goes wrong, at the largest size where it does.
 fn event_rows(score: Score, papers: [Paper]) -> List<List<Text>> {
-  var rows = List<List<Text>>(), seen = List<Fault>()
-  for trial in score.trials {
-    for index, outcome in trial.outcomes {
-      for fault in outcome.faults {
-        if seen.any(earlier => is_same_event(earlier, fault)) { continue }
-        hits = trial.outcomes.count(each => each.faults.any(other => is_same_event(other, fault)))
-        how_many = if hits > 1 { "{hits} papers, such as " } else { "" }
-        name: Text = if seen.is_empty() { score.variant } else { "" }
-        rows.push([
-          name,
-          "{size_text(trial.size)} pt",
-          "{fault_text(fault)}, on {how_many}{papers[index]}",
-        ])
-        seen.push(fault)
-      }
-    }
+  var rows = List<List<Text>>()
+  for event in first_events(score.trials) {
+    trial = score.trials[event.trial]
+    hits = trial.outcomes.count(each => each.faults.any(other => is_same_event(other, event.fault)))
+    how_many = if hits > 1 { "{hits} papers, such as " } else { "" }
+    name: Text = if rows.is_empty() { score.variant } else { "" }
+    rows.push([
+      name,
+      "{size_text(trial.size)} pt",
+      "{fault_text(event.fault)}, on {how_many}{papers[event.paper]}",
+    ])
   }
 
   rows

@@ -1,4 +1,7 @@
+import ./faults { Damage, Outcome }
+import ./grid { Cell }
 import ./press { Hundredths, Points }
+import ./regions { Counts }
 
 // With only a few sizes, there are many ties. 0 stands for a variant that survives none.
 type Smallest = Int where 0 <= it <= 12
@@ -19,4 +22,46 @@ test "each printed rank is one more than the number that survive smaller" (sizes
     expect rows[index]
       == "{first_equal + 1} v{index} {if size == 0 { "no size" } else { "{size} pt" }}"
   }
+}
+
+fn fault(damage: Damage, x: Int, y: Int) -> Fault { Fault { damage, at: Cell { x, y } } }
+
+// A made-up trial, with these faults on each paper.
+fn trial_with(size: Points, faults_by_paper: [List<Fault>]) -> Trial {
+  counts = Counts { pieces: 1, holes: 2 }
+  Trial { size, drawn: counts, outcomes: faults_by_paper.map(faults => Outcome { counts, faults }) }
+}
+
+fn failures_in(results: List<Trial>) -> List<Text> {
+  papers = List.filled_by(3, index => Paper { stock: :book, seed: index + 1 })
+  event_rows(Score { variant: "v", trials: results, smallest: none }, papers)
+    .map(row => "{row[1]}: {row[2]}")
+}
+
+test "the same damage in another place is another failure, with its own count of papers" {
+  damage = each(Damage.all.filter(kind => kind != :new_hole))
+  (first, beside, below) = (fault(damage, 0, 0), fault(damage, 1, 0), fault(damage, 0, 1))
+  results: List<Trial> = [
+    trial_with(9, [[], [first], []]),
+    trial_with(6, [[first], [first], [first, beside]]),
+    trial_with(3, [[beside], [below], [first, beside, below]]),
+  ]
+  expect failures_in(results) == [
+    "9 pt: {damage.message} (row 1, column 1), on book 2",
+    "6 pt: {damage.message} (row 1, column 2), on book 3",
+    "3 pt: {damage.message} (row 2, column 1), on 2 papers, such as book 2",
+  ]
+}
+
+test "other damage in the same place is another failure, but all new holes are one" {
+  pinhole = Fault { damage: :new_hole, at: none }
+  results: List<Trial> = [
+    trial_with(9, [[], [pinhole], [fault(:new_hole, 4, 4), fault(:hole_splits, 1, 1)]]),
+    trial_with(6, [[fault(:new_hole, 5, 4), fault(:hole_closes, 1, 1)], [], []]),
+  ]
+  expect failures_in(results) == [
+    "9 pt: a gap seals into a new hole, on 2 papers, such as book 2",
+    "9 pt: a hole splits (row 2, column 2), on book 3",
+    "6 pt: a hole closes (row 2, column 2), on book 1",
+  ]
 }

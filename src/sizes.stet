@@ -2,6 +2,11 @@
 import ./press { Hundredths, Points, size_text }
 
 pub type Sizes { pub readonly largest_first: List<Points> }
+  // The report relies on this order to give each failure at its largest size.
+  claim every later in 0..@largest_first.size {
+    every earlier in 0..later { @largest_first[earlier] > @largest_first[later] }
+  }
+  claim @largest_first.size > 0
 
 pub fn Sizes.usual() -> Sizes {
   Sizes { largest_first: [12, 10, 9, 8, 7, 6.5, 6, 5.5, 5, 4.5, 4, 3.5, 3] }
@@ -17,12 +22,23 @@ pub Sizes is FromText {
   fn read(text: Str) -> Sizes? {
     var sizes = List<Points>()
     for word in text.split(',') {
+      invariant every later in 0..sizes.size {
+        every earlier in 0..later { sizes[earlier] != sizes[later] }
+      }
+
       sizes.push_unique(try Points.of(try Hundredths.read(word.trim())))
     }
 
-    Sizes { largest_first: sizes.sorted().reversed() }
+    rising = sizes.sorted()
+    prove every later in 0..rising.size {
+      every earlier in 0..later { rising[earlier] < rising[later] }
+    }
+
+    Sizes { largest_first: rising.reversed() }
   }
 }
 
 expect Sizes.read("4.25, 9,6,9.0")?.largest_first == [9, 6, 4.25]
 expect Sizes.read(each("", "9,", "0", "-1", "x", "1.005")) is none
+
+expect Sizes.read("{Sizes.usual()}") == Sizes.usual()

@@ -19,10 +19,27 @@ pub type Regions { pub readonly all: List<Region>, labels: Grid<Int> }
 pub const outside = 0
 
 const unlabeled = -1
+const top_left = Cell { x: 0, y: 0 }
+
+spec fn are_adjacent(a: Int, b: Int) -> Bool { a + 1 == b or b + 1 == a }
+
+spec fn share_a_side(a: Cell, b: Cell) -> Bool {
+  (a.x == b.x and are_adjacent(a.y, b.y)) or (a.y == b.y and are_adjacent(a.x, b.x))
+}
+
+spec fn share_a_corner(a: Cell, b: Cell) -> Bool {
+  are_adjacent(a.x, b.x) and are_adjacent(a.y, b.y)
+}
 
 // The one rule for touching. Ink touches ink along a side or at a corner, but white touches white
 // only along a side. So a diagonal stroke holds together, and no white leaks through it.
 fn touches(picture: Bitmap, a: Cell, b: Cell) -> Bool {
+  claim result
+    == (picture.has(a)
+      and picture.has(b)
+      and picture.at(a) == picture.at(b)
+      and (share_a_side(a, b) or (picture.at(a) and share_a_corner(a, b))))
+
   if not picture.has(a) or not picture.has(b) or picture.at(a) != picture.at(b) { return false }
   across = (a.x - b.x).abs()
   down = (a.y - b.y).abs()
@@ -134,20 +151,32 @@ spec fn is_exact_so_far(picture: Bitmap, all: [Region], labels: Grid<Int>) -> Bo
     }
 }
 
+// The same, with every cell in a region.
+spec fn is_exact(picture: Bitmap, regions: Regions) -> Bool {
+  is_exact_so_far(picture, regions.all, regions.labels) and every cell: Cell {
+    if picture.has(cell) { regions.labels.at(cell) != unlabeled }
+  }
+}
+
 // Divides a picture into regions, in the order that their first cells would be read.
 fn divide(picture: Bitmap) -> Regions {
-  claim is_exact_so_far(picture, result.all, result.labels)
-  claim every cell: Cell {
-    if picture.has(cell) { result.labels.at(cell) != unlabeled }
-  }
+  claim is_exact(picture, result)
+  claim if picture.has(top_left) { result.labels.at(top_left) == 0 }
 
   var labels = grid.filled_by(picture.width, picture.height(), _ => unlabeled)
   var all = List<Region>()
   for y in 0..picture.height() {
     invariant is_exact_so_far(picture, all, labels)
+    invariant if picture.has(top_left) {
+      if y == 0 { all.size == 0 } else { labels.at(top_left) == 0 }
+    }
 
     for x in 0..picture.width {
       invariant is_exact_so_far(picture, all, labels)
+      invariant if picture.has(top_left) {
+        if y == 0 and x == 0 { all.size == 0 } else { labels.at(top_left) == 0 }
+      }
+
       invariant every cell: Cell {
         if picture.has(cell) and (cell.y < y or (cell.y == y and cell.x < x)) {
           labels.at(cell) != unlabeled
@@ -164,12 +193,135 @@ fn divide(picture: Bitmap) -> Regions {
   Regions { all, labels }
 }
 
-// The picture gets a white frame, so that all the white that reaches an edge is one region, and the
-// first.
-pub fn find(picture: Bitmap) -> Regions {
-  divide(grid.filled_by(picture.width + 2, picture.height() + 2, cell => {
+spec fn is_on_edge(picture: Bitmap, cell: Cell) -> Bool {
+  picture.has(cell)
+    and (cell.x == 0
+      or cell.y == 0
+      or cell.x == picture.width - 1
+      or cell.y == picture.rows.size - 1)
+}
+
+spec fn is_framed(whole: Bitmap, picture: Bitmap) -> Bool {
+  whole.width == picture.width + 2
+    and whole.rows.size == picture.rows.size + 2
+    and every cell: Cell {
+      if whole.has(cell) {
+        whole.at(cell) == (not is_on_edge(whole, cell) and picture.rows[cell.y - 1][cell.x - 1])
+      }
+    }
+}
+
+// Returns the picture with a white frame, so that all the white that reaches an edge is joined.
+fn framed(picture: Bitmap) -> Bitmap {
+  claim is_framed(result, picture)
+
+  grid.filled_by(picture.width + 2, picture.height() + 2, cell => {
     grid.is_ink(picture, Cell { x: cell.x - 1, y: cell.y - 1 })
-  }))
+  })
+}
+
+// A white frame is all one region, since each of its cells touches the next.
+proof fn frame_is_one_region(picture: Bitmap, regions: Regions, cell: Cell) {
+  require is_exact(picture, regions), is_on_edge(picture, cell)
+  require every each: Cell {
+    if is_on_edge(picture, each) { not picture.at(each) }
+  }
+
+  claim regions.labels.at(cell) == regions.labels.at(top_left)
+  decreases cell.x + cell.y
+
+  if cell != top_left {
+    is_in_row = cell.x > 0 and (cell.y == 0 or cell.y == picture.rows.size - 1)
+    previous = if is_in_row {
+      Cell { x: cell.x - 1, y: cell.y }
+    } else {
+      Cell { x: cell.x, y: cell.y - 1 }
+    }
+
+    frame_is_one_region(picture, regions, previous)
+    prove touches(picture, previous, cell)
+  }
+}
+
+// A hole is white that doesn't reach the frame.
+spec fn is_hole(picture: Bitmap, region: Region) -> Bool {
+  every cell in region.cells {
+    picture.has(cell) and not picture.at(cell) and not is_on_edge(picture, cell)
+  }
+}
+
+spec fn is_piece(picture: Bitmap, region: Region) -> Bool {
+  every cell in region.cells { grid.is_ink(picture, cell) }
+}
+
+// A cell of the picture itself is in a region of its color, and white on an edge is never a hole.
+spec fn label_fits(picture: Bitmap, regions: Regions, cell: Cell) -> Bool {
+  label = regions.label_at(cell)
+  regions.all[label].is_ink == picture.at(cell)
+    and (picture.at(cell) or not is_on_edge(picture, cell) or label == outside)
+}
+
+proof fn frame_keeps_labels(picture: Bitmap, whole: Bitmap, regions: Regions, cell: Cell) {
+  require is_framed(whole, picture), is_exact(whole, regions), picture.has(cell)
+  require every each: Cell {
+    if is_on_edge(whole, each) { regions.labels.at(each) == outside }
+  }
+
+  claim label_fits(picture, regions, cell)
+
+  inner = Cell { x: cell.x + 1, y: cell.y + 1 }
+  prove whole.has(inner) and whole.at(inner) == picture.at(cell)
+  prove regions.all[regions.labels.at(inner)].cells.has(inner)
+  if is_on_edge(picture, cell) and not picture.at(cell) {
+    prove touches(whole, inner, Cell { ..inner, x: 0 })
+      or touches(whole, inner, Cell { ..inner, y: 0 })
+      or touches(whole, inner, Cell { ..inner, x: whole.width - 1 })
+      or touches(whole, inner, Cell { ..inner, y: whole.rows.size - 1 })
+  }
+}
+
+// Returns the regions of the framed picture.
+pub fn find(picture: Bitmap) -> Regions {
+  spec whole = framed(picture)
+  claim is_exact(whole, result)
+
+  // The first region is the white around the letter.
+  claim result.all.size > outside and not result.all[outside].is_ink
+  claim every cell: Cell {
+    if is_on_edge(whole, cell) { result.labels.at(cell) == outside }
+  }
+
+  // Every other white region is a hole.
+  claim every label, region in result.all {
+    is_piece(whole, region) == region.is_ink
+      and is_hole(whole, region) == (label != outside and not region.is_ink)
+  }
+
+  claim result.counts().pieces == result.all.count(region => is_piece(whole, region))
+  claim result.counts().holes == result.all.count(region => is_hole(whole, region))
+  claim every cell: Cell {
+    if picture.has(cell) { label_fits(picture, result, cell) }
+  } by {
+    frame_keeps_labels(picture, whole, result, cell)
+  }
+
+  regions = divide(framed(picture))
+  prove every cell: Cell {
+    if is_on_edge(whole, cell) { regions.labels.at(cell) == outside }
+  } by {
+    frame_is_one_region(whole, regions, cell)
+  }
+
+  prove is_on_edge(whole, top_left) and regions.all[outside].cells.has(top_left)
+  prove every label, region in regions.all {
+    is_piece(whole, region) == region.is_ink
+      and is_hole(whole, region) == (label != outside and not region.is_ink)
+  }
+
+  prove regions.all[outside + 1..].count(region => not region.is_ink)
+    == regions.all[outside + 1..].count(region => is_hole(whole, region))
+
+  regions
 }
 
 // Returns the label of a cell of the picture that was passed to `find`.

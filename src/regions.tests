@@ -86,3 +86,19 @@ test "random pictures agree with them too" (width: Side, height: Side, seed: Int
   density = 0.3 + 0.5 * rng.float()
   check_counts(grid.filled_by(width, height, _ => rng.chance(density)))
 }
+
+test "a piece or a hole lists its own cells, top left first" (
+  width: Side,
+  height: Side,
+  seed: Int,
+) {
+  var rng = random.new(seed)
+  image = grid.filled_by(width, height, _ => rng.chance(0.6))
+  found = find(image)
+  for label, region in found.all {
+    if label == outside { continue }
+    cells = region.picture_cells()
+    expect cells.all(cell => found.label_at(cell) == label and image.at(cell) == region.is_ink)
+    expect cells[1..].all(cell => (cells[0].y, cells[0].x) < (cell.y, cell.x))
+  }
+}

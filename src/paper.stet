@@ -32,9 +32,25 @@ const shortest_fiber = 20
 // How far a fiber may turn in the length of one cell, in radians.
 const most_curl = 0.03
 
+fn Paper.number(self) -> i128 { i128(@seed) * Stock.all.size + Int(@stock) }
+
+// Tiles are counted from -1, since fibers also reach in from above and from the left.
+fn tile_number(tile: Cell) -> Int { ((tile.y + 1) << 30) + tile.x + 1 }
+
 fn Paper.tile_generator(self, tile: Cell) -> random.Rng {
-  // Tiles are numbered from -1, since fibers also reach in from above and from the left.
-  random.stream(i128(@seed) * Stock.all.size + Int(@stock), ((tile.y + 1) << 30) + tile.x + 1)
+  random.stream(@number(), tile_number(tile))
+}
+
+// A billion tiles is far more than any print spans.
+spec fn is_in_use(tile: Cell) -> Bool {
+  -1 <= tile.x < 1_000_000_000 and -1 <= tile.y < 1_000_000_000
+}
+
+// If they did, the same fibers would repeat, within a letter or from one paper to another.
+pub proof fn tiles_never_share_a_seed(a: Paper, b: Paper, here: Cell, there: Cell) {
+  require is_in_use(here), is_in_use(there)
+  claim if a != b { a.number() != b.number() }
+  claim if here != there { tile_number(here) != tile_number(there) }
 }
 
 fn cell_under(position: F64) -> Int {

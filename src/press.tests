@@ -37,6 +37,20 @@ test "a finer grid of the same shape prints the same" {
     == print(variant(6, "##.. ##.. #### ####"), size, newsprint)
 }
 
+type Padding = Int where 0 <= it <= 12
+
+test "a variant meets the same fibers, whatever its name and the size of its grid" (
+  paper: Paper,
+  right: Padding,
+  below: Padding,
+) {
+  plain = variant(8, "### #.# ##.")
+  ink = grid.filled_by(3 + right, 3 + below, cell => grid.is_ink(plain.ink, cell))
+  small = print(plain, 3, paper)
+  large = print(Variant { ..plain, name: "padded", ink }, 3, paper)
+  expect large == grid.filled_by(large.width, large.height(), cell => grid.is_ink(small, cell))
+}
+
 test "a shape grows as it prints, and most on newsprint" {
   areas = Stock.all.map(stock => black_cells(print(variant(1, "#"), 2, Paper { stock, seed: 1 })))
   expect 36 * 36 < areas[0] < areas[1] < areas[2]

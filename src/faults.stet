@@ -84,14 +84,24 @@ fn region_faults(drawn: Regions, printed: Regions, links: Map<Link, Cell?>) -> L
   faults
 }
 
+fn is_filled(gap: [Cell], scale: Scale, print: Bitmap) -> Bool {
+  claim result or every mark in gap { not print.at(scale.under(mark)) }
+
+  gap.any(mark => print.at(scale.under(mark)))
+}
+
 // `drawn` is the variant's regions, and `print` is a print of it at this scale.
 pub fn inspect(variant: Variant, drawn: Regions, scale: Scale, print: Bitmap) -> Outcome {
+  claim every gap in variant.gaps {
+    if is_filled(gap, scale, print) {
+      result.faults.any(fault => fault.damage is :gap_fills and fault.at == gap.first())
+    }
+  }
+
   printed = regions.find(print)
   var faults = region_faults(drawn, printed, find_links(variant, scale, drawn, printed))
   for gap in variant.gaps {
-    if gap.any(mark => print.at(scale.under(mark))) {
-      faults.push(Fault { damage: :gap_fills, at: gap[0] })
-    }
+    if is_filled(gap, scale, print) { faults.push(Fault { damage: :gap_fills, at: gap[0] }) }
   }
 
   Outcome { counts: printed.counts(), faults }

@@ -44,6 +44,22 @@ test "marks that touch are one gap, which fills if any of them does" {
     == [fault(:gap_fills, 1, 1), fault(:gap_fills, 4, 1)]
 }
 
+test "every gap is watched, to its last mark" {
+  drawing = "######### #+#+#+#+# #+#+#+#+# #+#+#+#+# #+#+#+#+#"
+  expect faults_of(drawing, "######### #.#.#.#.# #.#.#.#.# #.#.#.#.# #.#.#.#.#") == []
+  expect faults_of(drawing, "######### #.#.#.#.# #.#.#.#.# #.#.#.#.# #.#.#.###")
+    == [fault(:new_hole, 7, 1), fault(:gap_fills, 7, 1)]
+}
+
+test "both dots are blamed when they fuse, and so is a hole that's larger than the outside" {
+  expect faults_of("#.# ... ###", "#.# #.# ###")
+    == [fault(:pieces_fuse, 0, 0), fault(:pieces_fuse, 2, 0)]
+
+  (wall, middle) = ("#".repeat(12), "#{".".repeat(10)}# ".repeat(10))
+  expect faults_of("{wall} {middle}{wall}", "{wall} {middle}#.##########")
+    == [fault(:hole_opens, 1, 1)]
+}
+
 test "an e that loses its eye and seals its mouth is caught, though its counts are the same" {
   outcome = outcome_of(variant(18, "### #.# ### #.. ###"), picture("### ### ### #.# ###"))
   expect outcome.counts == Counts { pieces: 1, holes: 1 }
@@ -57,6 +73,58 @@ test "a change in either count always comes with a fault that explains it" (seed
   expect outcome_of(drawing, ink).faults == []
   outcome = outcome_of(drawing, grid.filled_by(6, 6, cell => ink.at(cell) != rng.chance(0.06)))
   expect outcome.counts == regions.find(ink).counts() or outcome.faults.size > 0
+}
+
+// The regions of `other` that share a cell, and its color, with a piece or a hole.
+fn overlapped(region: Region, other: Regions) -> Set<Int> {
+  labels = region.picture_cells().map(cell => other.label_at(cell))
+  Set.of(labels.filter(label => other.all[label].is_ink == region.is_ink))
+}
+
+// Counts each kind of damage plainly, from a drawing and a print that lie cell on cell.
+fn plain_damage(drawn: Regions, printed: Regions) -> Map<Damage, Int> {
+  var found = Map<Damage, Int>()
+  for region in drawn.all[1..] {
+    prints = overlapped(region, printed)
+    if prints.size == 0 {
+      found.increment(if region.is_ink { :piece_vanishes } else { :hole_closes })
+    }
+
+    if prints.size > 1 {
+      found.increment(if region.is_ink { :piece_breaks } else { :hole_splits })
+    }
+
+    if prints.has(outside) { found.increment(:hole_opens) }
+  }
+
+  for region in printed.all[1..] {
+    sources = overlapped(region, drawn)
+    if sources.size == 0 {
+      found.increment(if region.is_ink { :speck } else { :new_hole })
+    }
+
+    if sources.has(outside) { found.increment(:new_hole) }
+    for _ in 1..sources.size {
+      found.increment(if region.is_ink { :pieces_fuse } else { :hole_opens })
+    }
+  }
+
+  found
+}
+
+test "a drawing with many pieces and holes has just the faults that a plain count finds" (
+  seed: Int,
+) {
+  var rng = random.new(seed)
+  density = 0.2 + 0.6 * rng.float()
+  ink = grid.filled_by(14, 14, _ => rng.chance(density))
+  shape = grid.filled_by(14, 14, cell => ink.at(cell) != rng.chance(0.1))
+  var found = Map<Damage, Int>()
+  for each in outcome_of(Variant { name: "", em: 18, ink, gaps: [] }, shape).faults {
+    found.increment(each.damage)
+  }
+
+  expect found == plain_damage(regions.find(ink), regions.find(shape))
 }
 
 fn damage_in_print(drawing: Variant, size: press.Points) -> List<Damage> {

@@ -1,3 +1,4 @@
+import random
 import ./pictures { picture }
 
 test "groups the variants by letter, each with its own em" {
@@ -7,6 +8,32 @@ test "groups the variants by letter, each with its own em" {
   letters = parse(text)
   expect letters.map(letter => letter.name) == ["m", "i"]
   expect letters[0].variants == [plain, trapped]
+}
+
+type Many = Int where 0 <= it <= 40
+
+test "a file of many drawings reads back as it was written" (extra: Many, seed: Int) {
+  var rng = random.new(seed), text = "", expected = Map<Text, List<Variant>>()
+  for index in 0..=extra {
+    symbols = grid.filled_by(rng.between(1, 9), rng.between(1, 9), cell => {
+      if cell == Cell { x: 0, y: 0 } { '#' } else { "#..+"[rng.below(4)] }
+    })
+
+    (letter, em) = ("l{rng.below(3)}", rng.between(1, 16_384))
+    text.add("em {em}\nletter {letter} v{index}\n")
+    for row in symbols.rows { text.add("{row.utf8_lossy()}\n") }
+    ink = grid.filled_by(symbols.width, symbols.height(), cell => symbols.at(cell) == '#')
+    expected.get_or_insert(letter, []).push(Variant { name: "v{index}", em, ink, gaps: [] })
+  }
+
+  letters = parse(text)
+  expect letters.map(letter => letter.name) == expected.keys()
+  for letter in letters {
+    expect letter.variants.map(each => Variant { ..each, gaps: [] }) == expected[letter.name]
+  }
+
+  expect letters.sum(letter => letter.variants.sum(each => each.gaps.sum(gap => gap.size)))
+    == text.count("+")
 }
 
 test "reads a file from Windows, and both spellings of ñ" {

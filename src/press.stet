@@ -117,6 +117,10 @@ pub fn appearance(sheet: Sheet) -> Bitmap {
 }
 
 pub fn print(variant: Variant, size: Points, paper: Paper) -> Bitmap {
+  // The print is made on the paper that was given, and is only looked at once it's dry.
+  claim before Sheet.new(_, used) { used == paper }
+  claim before appearance(seen) { seen.steps == sheet.steps_to_dry }
+
   var inked = stamp(variant, size, paper)
   inked.dry()
   appearance(inked)

@@ -31,6 +31,23 @@ test "the ink applied is the letter's area, less under one unit a cell" (
   expect -0.001 < shortfall < (5.0 * side + 1.0) * (7.0 * side + 1.0)
 }
 
+test "the longest letter is inked as fully at its far end as at its start" {
+  (shape, across, down) = each(("#".repeat(96), 2592, 27), ("# ".repeat(96), 27, 2592))
+  bar = variant(96, shape)  // At 144 points, each of its cells is 27 of the paper's wide.
+  expected: Grid<Ink> = grid.filled_by(across + 2 * margin, down + 2 * margin, cell => {
+    is_covered = margin <= cell.x < margin + across and margin <= cell.y < margin + down
+    if is_covered { 65_536 } else { 0 }
+  })
+
+  expect Scale(bar, 144).film(bar.ink) == expected
+}
+
+test "an even stain looks black from a quarter of a full film" {
+  ink: Ink = each(16_383, 16_384)
+  seen = appearance(Sheet(grid.filled_by(5, 5, _ => ink), newsprint))
+  expect seen.at(Cell { x: 2, y: 2 }) == (ink == 16_384)
+}
+
 test "a finer grid of the same shape prints the same" {
   size: Points = each(1.0, 3.37)
   expect print(variant(3, "#. ##"), size, newsprint)

@@ -3,7 +3,7 @@ import ./grid { Cell }
 
 type Side = Int where 0 <= it <= 12
 
-fn random_film(width: Side, height: Side, seed: Int) -> Grid<Ink> {
+fn random_film(width: Size, height: Size, seed: Int) -> Grid<Ink> {
   var rng = random.new(seed)
   grid.filled_by(width, height, _ => if rng.chance(0.5) {
     0
@@ -30,6 +30,61 @@ test "wet and dried ink total what was applied, after every step" (
   }
 
   expect sheet.totals() == Totals { wet: 0, dried: applied }
+}
+
+// Every two cells that share a side, in the order that they trade ink.
+fn trading_pairs(width: Size, height: Size) -> List<(Cell, Cell)> {
+  var pairs = List<(Cell, Cell)>()
+  for turn in 0..2 {
+    for (right, down) in [(1, 0), (0, 1)] {
+      for y in 0..height - down {
+        for x in 0..width - right {
+          if (x * right + y * down) % 2 == turn {
+            pairs.push((Cell { x, y }, Cell { x: x + right, y: y + down }))
+          }
+        }
+      }
+    }
+  }
+
+  pairs
+}
+
+// A slow, plain version of a sheet. Returns the ink that dries in each cell.
+fn plain_stain(film: Grid<Ink>, paper: Paper) -> Grid<Int> {
+  openness = paper.cut(film.width, film.height())
+  pairs = trading_pairs(film.width, film.height())
+  var wet = grid.filled_by(film.width, film.height(), cell => Int(film.at(cell)))
+  var dried = grid.filled_by(film.width, film.height(), _ => 0)
+  for _ in 0..64 {
+    for (a, b) in pairs {
+      flow = (wet.at(a) - wet.at(b)) * min(openness.at(a), openness.at(b)) / 256
+      wet.set(a, wet.at(a) - flow)
+      wet.set(b, wet.at(b) + flow)
+    }
+
+    dried =
+      grid.filled_by(wet.width, wet.height(), cell => dried.at(cell) + min(wet.at(cell), 1024))
+    wet = grid.filled_by(wet.width, wet.height(), cell => max(wet.at(cell) - 1024, 0))
+  }
+
+  dried
+}
+
+fn check_stain(width: Size, height: Size, paper: Paper) {
+  film = random_film(width, height, paper.seed)
+  var sheet = Sheet(film, paper)
+  sheet.dry()
+  expect sheet.stain() == plain_stain(film, paper)
+}
+
+test "ink dries just where a plain version has it" (width: Side, height: Side, paper: Paper) {
+  check_stain(width, height, paper)
+}
+
+test "it does so along the whole length of the largest letter" {
+  (width, height) = each((2620, 3), (3, 2620))
+  check_stain(width, height, Paper { stock: :newsprint, seed: 1 })
 }
 
 test "ink goes from wet to dry, at the pace of the less open cell" {

@@ -193,6 +193,9 @@ test "a request that can't be met is refused before anything is printed" with sc
     expect run_command("rank letters --letter m --letter q") == refused("the file has no letter q")
     expect run_command("rank letters --sizes 5,300")
       == refused("at 300 pt, m plain is over 144 pt across, which is too large to simulate")
+    write_file("late", "em 2\nletter a b\n#\nletter c short\n#\nletter c long\n###\n")
+    expect run_command("rank late --sizes 100")
+      == refused("at 100 pt, c long is over 144 pt across, which is too large to simulate")
     expect run_command("rank letters --sheets 0")
       == refused("--sheets: has to be at least 1 (see --help)")
     expect run_command("rank letters --sizes 0").exit_code == 2
@@ -220,6 +223,28 @@ test "show sets the printed shapes side by side, and rank ends with the same vie
     expect run_command("show rings o 3 {papers}") == CommandResult { stdout: expected }
     expect run_command("rank rings --sizes 6,3,1 {papers}").stdout.ends_with(expected)
     expect run_command("show rings o 999").exit_code == 2
+  })
+}
+
+test "show takes the paper that spoils any variant, and gives all its faults there" with scenarios {
+  with_tool(() => {
+    write_file(
+      "eyes",
+      "em 10\nletter o one\n####\n#..#\n#..#\n####\nletter o two\n#####\n#.#.#\n#####",
+    )
+    output = run_command("show eyes o 5").stdout
+    lines = output.lines()
+    expect lines[..4] == [
+      "o at 5 pt on newsprint 2",
+      "",
+      "one: passes             two: fails on 1 of 9",
+      "1 piece, 1 hole         1 piece, 0 holes",
+    ]
+    expect lines.last_items(2)
+      == ["two: a hole closes (row 2, column 2)", "two: a hole closes (row 2, column 4)"]
+
+    expect run_command("rank eyes --sizes 5").stdout
+      .contains("Note: two is drawn with 1 piece, 2 holes, and is judged against that.")
   })
 }
 

@@ -10,6 +10,11 @@ test "panels are cropped alike, and set side by side" {
   expect draw(panels) == "ñ   dot\n⣿   ⠐\n⠁\n"
 }
 
+test "the white between an accent and its letter is kept, in any panel" {
+  dotted = panel("i", "# . . . . . . . #")
+  expect draw([dotted, dotted]) == "i   i\n⠁   ⠁\n\n⠁   ⠁\n"
+}
+
 test "a panel that doesn't fit starts a new band" {
   wide = "x".repeat(97)
   expect draw([panel(wide, "#"), panel("b", "#")]) == "{wide}\n⠁\n\nb\n⠁\n"

@@ -28,6 +28,18 @@ mv out first
 expect_exit 0 "$PROGRAM" rank letters
 diff first out
 
+# The samples are all ranked, and the table for m is the one in README.md.
+project=$(dirname "$0")/..
+expect_exit 0 "$PROGRAM" rank "$project/examples/letters.txt"
+for letter in m e ñ; do expect_text out "== $letter:"; done
+grep -A 3 '^    rank  variant' "$project/README.md" | cut -c 5- > table
+grep -m 1 -A 3 '^rank  variant' out | diff table -
+
+if [ -w /dev/full ]; then
+  expect_exit 3 sh -c '"$PROGRAM" rank letters > /dev/full'
+  expect_text err 'the output is incomplete'
+fi
+
 expect_exit 2 "$PROGRAM" count missing
 expect_text err 'no such file or folder'
 

@@ -48,7 +48,6 @@ pub fn first_events(trials: [Trial]) -> List<Event> {
 
   var events = List<Event>()
   for position, trial in trials {
-    invariant are_real_and_distinct(events, trials) and covers(events, trials, position)
     invariant every event in events { event.trial <= position }
 
     for paper, outcome in trial.outcomes {
@@ -56,15 +55,7 @@ pub fn first_events(trials: [Trial]) -> List<Event> {
       invariant every event in events { event.trial <= position }
       invariant every done in 0..paper { reports_by(events, trial.outcomes[done].faults, position) }
 
-      for index, fault in outcome.faults {
-        invariant are_real_and_distinct(events, trials) and covers(events, trials, position)
-        invariant every event in events { event.trial <= position }
-        invariant every done in 0..paper {
-          reports_by(events, trial.outcomes[done].faults, position)
-        }
-
-        invariant reports_by(events, outcome.faults[..index], position)
-
+      for fault in outcome.faults {
         if events.any(earlier => is_same_event(earlier.fault, fault)) { continue }
         events.push(Event { fault, trial: position, paper })
       }

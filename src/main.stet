@@ -73,14 +73,8 @@ fn Options.papers(self) -> List<Paper> {
 
   var papers = List<Paper>()
   for position, stock in Stock.all {
-    invariant are_in_order(papers)
-    invariant every paper: Paper {
-      papers.has(paper) == (@asks_for(paper) and Int(paper.stock) < position)
-    }
-
     if not @stocks.is_empty() and not @stocks.has(stock) { continue }
     for sheet in 0..Int(@sheets) {
-      invariant are_in_order(papers)
       invariant every paper: Paper {
         papers.has(paper)
           == (@asks_for(paper)

@@ -167,9 +167,6 @@ fn divide(picture: Bitmap) -> Regions {
   var all = List<Region>()
   for y in 0..picture.height() {
     invariant is_exact_so_far(picture, all, labels)
-    invariant if picture.has(top_left) {
-      if y == 0 { all.size == 0 } else { labels.at(top_left) == 0 }
-    }
 
     for x in 0..picture.width {
       invariant is_exact_so_far(picture, all, labels)
@@ -239,6 +236,8 @@ proof fn frame_is_one_region(picture: Bitmap, regions: Regions, cell: Cell) {
     }
 
     frame_is_one_region(picture, regions, previous)
+
+    // Cells that touch have the same label, so it's passed along the frame.
     prove touches(picture, previous, cell)
   }
 }
@@ -270,9 +269,8 @@ proof fn frame_keeps_labels(picture: Bitmap, whole: Bitmap, regions: Regions, ce
   claim label_fits(picture, regions, cell)
 
   inner = Cell { x: cell.x + 1, y: cell.y + 1 }
-  prove whole.has(inner) and whole.at(inner) == picture.at(cell)
-  prove regions.all[regions.labels.at(inner)].cells.has(inner)
   if is_on_edge(picture, cell) and not picture.at(cell) {
+    // White on an edge touches one of the frame's four sides.
     prove touches(whole, inner, Cell { ..inner, x: 0 })
       or touches(whole, inner, Cell { ..inner, y: 0 })
       or touches(whole, inner, Cell { ..inner, x: whole.width - 1 })

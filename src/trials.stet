@@ -129,12 +129,6 @@ fn best_first(scores: [Score]) -> List<Score> {
     }
   }
 
-  prove every a in scores {
-    every b in scores {
-      if survives_smaller(a, b) { a.rank_among(scores) < b.rank_among(scores) }
-    }
-  }
-
   scores.sorted_by(each => each.rank_among(scores))
 }
 

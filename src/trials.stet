@@ -117,17 +117,19 @@ pub spec fn is_best_first(scores: [Score]) -> Bool {
   }
 }
 
-fn best_first(scores: [Score]) -> List<Score> {
-  claim is_permutation(result, scores) and is_best_first(result)
-
-  // Equals stay in the order that they came in.
-  claim every later in 0..result.size {
+spec fn keeps_order_of_equals(sorted: [Score], original: [Score]) -> Bool {
+  every later in 0..sorted.size {
     every earlier in 0..later {
-      if result[earlier].smallest == result[later].smallest {
-        appears_before(scores, result[earlier], result[later])
+      if sorted[earlier].smallest == sorted[later].smallest {
+        appears_before(original, sorted[earlier], sorted[later])
       }
     }
   }
+}
+
+fn best_first(scores: [Score]) -> List<Score> {
+  claim is_permutation(result, scores)
+  claim is_best_first(result) and keeps_order_of_equals(result, scores)
 
   scores.sorted_by(each => each.rank_among(scores))
 }
@@ -151,10 +153,8 @@ fn score_variant(variant: Variant, sizes: [Points], papers: [Paper]) -> Score {
 // Returns the variants' scores, best first. Equals stay in the order of the file.
 pub fn score(letter: Letter, sizes: [Points], papers: [Paper]) -> List<Score> {
   // Each variant has one score, which is its own.
-  claim is_permutation(
-    result,
-    letter.variants.map(variant => score_variant(variant, sizes, papers)),
-  )
+  spec in_file_order = letter.variants.map(variant => score_variant(variant, sizes, papers))
+  claim is_permutation(result, in_file_order)
 
   // Every size is tried on every paper, and no variant is credited with a size below a failure.
   claim every each in result {
@@ -164,7 +164,7 @@ pub fn score(letter: Letter, sizes: [Points], papers: [Paper]) -> List<Score> {
   }
 
   claim every each in result { is_smallest_survived(each.smallest, each.trials) }
-  claim is_best_first(result)
+  claim is_best_first(result) and keeps_order_of_equals(result, in_file_order)
 
   best_first(letter.variants.map(variant => score_variant(variant, sizes, papers)))
 }

@@ -11,6 +11,8 @@ import ./trials
 
 // The variants of a letter at one size, all on the paper that treats them worst.
 pub fn printed_shapes(letter: Letter, size: Points, papers: [Paper]) -> Text {
+  claim before trials.run(_, _, tried) { tried == papers }
+
   results = letter.variants.map(variant => trials.run(variant, size, papers))
   harshest = trials.harshest_paper(results)
   var panels = List<Panel>(), findings = ""
@@ -33,6 +35,8 @@ const snapshot_steps = [0, 4, 8, 16, 32, steps_to_dry]
 
 // One variant on the paper that treats it worst, from the press until its ink is dry.
 pub fn soaking(letter: Str, variant: Variant, size: Points, papers: [Paper]) -> Text {
+  claim before trials.run(_, _, tried) { tried == papers }
+
   paper = papers[trials.harshest_paper([trials.run(variant, size, papers)])]
   var inked = press.stamp(variant, size, paper), panels = List<Panel>()
   var ledger: List<List<Text>> = [["step", "wet", "dried", "total"]]

@@ -54,17 +54,34 @@ The stocks aren't measured from real paper, so trust the order of the variants m
 
 ## What's proved
 
-- After every step, wet and dried ink total exactly the amount applied, and after the last step none
-  is wet. That the amount applied matches the letter's area is only tested.
-- A picture is divided exactly: cells that touch are in one region, and each region is joined and of
-  one color. The rule for touching itself, and counting the regions as pieces and holes, are only
-  tested, against a plain count and Euler's formula.
-- A variant never passes a size if its print on any test paper changes either count.
-- A variant's score has a result for every size and paper, and never has it survive down to a size
-  if it failed there or at a larger one.
-- A variant that survives smaller has a better rank, and equals share one.
+These hold for every input, in any run that doesn't panic.
 
-Everything else is only tested: reading the file, the fibers and their repeatability, where the ink
-flows, telling which hole or piece went wrong, the `+` marks, and the reports and pictures. That no
-cell's ink is ever negative is part of its type, which is checked as the program runs unless the
-compiler can rule it out.
+- **Ink.** After every step, wet and dried ink total exactly the amount applied, and after the last
+  step none is wet. A print is only judged once it's dry. That the amount applied matches the
+  letter's area is only tested, and so is where the ink flows, against a plain version.
+- **Counting.** Cells touch just as "Touching" says. A picture in a white frame is divided exactly:
+  cells that touch are in one region, and each region is joined and of one color. The first region
+  is the white around the letter, and includes all white on the picture's edges. The count of holes
+  is the number of other white regions, and the count of pieces is the number of inked ones.
+- **Papers.** Every command that prints a letter tests it on just the papers that its options ask
+  for, each once, and on at least one. Reading the options is only tested.
+- **Passing.** A variant never passes a size if its print on any of those papers changes either
+  count, or blackens a cell of a marked gap. Finding the marks and the paper under them is only
+  tested. So are the rule that the holes and pieces are the same ones, and that a good print
+  has no faults.
+- **Scores.** Each variant has one score, made from its own drawing at every size on every paper.
+  It survives to the smallest size that passes along with all the larger ones, and to "no size" only
+  if it fails the largest.
+- **Ranking.** A variant's rank is one more than the number that survive smaller, so equals share
+  one. The scores come best first, with equals in the file's order.
+- **Failures.** Each fault that's found in a print is picked for the report once, at the largest
+  size where it's found, and the same damage in another place is picked separately. New holes are
+  the exception, and count as one. Naming the damage and its place is only tested.
+
+Everything else is only tested: reading the file, the fibers, and turning the results into tables,
+messages and pictures. For the fibers, it's proved that papers, and the tiles that make up a paper,
+all have different numbers to seed them. That the fibers then differ, and are the same for every
+variant and in every run, is tested.
+
+That no cell's ink is ever negative or more than a full film is part of its type, which is checked
+as the program runs unless the compiler can rule it out. So are indexes and overflow.

@@ -86,3 +86,41 @@ test "a blank line doesn't join a dot to its stem, or one grid to the next" {
 test "a slash that's drawn with spaces isn't read as a bar" {
   expect is_refused("em 8\nletter / plain\n  ##\n ##\n##\n")
 }
+
+// Where the ink is on the page, counted from its leftmost column and its top row.
+fn ink_places(lines: [Text]) -> List<Cell> {
+  var places = List<Cell>()
+  for y, line in lines {
+    for x, symbol in line.bytes {
+      if symbol == '#' { places.push(Cell { x, y }) }
+    }
+  }
+
+  left = places.map(place => place.x).min() else panic("there's ink")
+  places.map(place => Cell { x: place.x - left, y: place.y - places[0].y })
+}
+
+test "however it's spaced, a drawing is read as it looks, or else refused" (seed: Int) {
+  var rng = random.new(seed), lines = List<Text>()
+  (width, indent) = (rng.between(1, 4), rng.below(4))
+  has_blanks = rng.chance(0.4)
+  is_ragged = rng.chance(0.4)
+  for _ in 0..rng.between(1, 5) {
+    if has_blanks and rng.chance(0.5) { lines.push(" ".repeat(rng.below(3))) }
+    var symbols = List.filled_by(width, _ => "#.+"[rng.below(3)])
+    symbols[rng.below(width)] = '#'
+    spaces = if is_ragged { rng.below(4) } else { indent }
+    lines.push("{" ".repeat(spaces)}{symbols.utf8_lossy()}{" ".repeat(rng.below(3))}")
+  }
+
+  letters = parse("em 8\nletter x plain\n\n{lines.join("\n")}\n\n") catch _ {
+    expect has_blanks or is_ragged
+    return
+  }
+
+  read_back: List<Text> = letters[0].variants[0].ink.rows.map(row => {
+    row.map(is_ink => if is_ink { "#" } else { "." }).join("")
+  })
+
+  expect ink_places(read_back) == ink_places(lines)
+}

@@ -23,6 +23,8 @@
   one is refused before anything is printed.
 - A size is above 0 and has at most two decimals. Sizes may come in any order, and repeats are dropped.
 - An `em` is from 1 to 16,384, and a later `em` line applies to the grids after it.
+- A grid's rows are all indented alike, and a blank line ends it. A row that breaks either rule is
+  refused. A comment doesn't end a grid.
 - Each variant is judged against its own drawing. `rank` notes one whose counts differ from the first
   variant's, and one that could pass as a blot.
 - Marks that touch are one gap. It fills if the paper under the middle of any of them looks black.

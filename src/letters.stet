@@ -20,6 +20,8 @@ pub table Problem | message: Str {
   bad_row         | "a row may only have # for ink, . for white and + for white that has to stay open"
   stray_row       | "a `letter NAME VARIANT` line has to come before its rows"
   uneven_row      | "this row isn't as wide as the first row of its grid"
+  shifted_row     | "this row isn't indented like the first row of its grid; use . for white"
+  detached_row    | "a blank line ends a grid; use . for a white row, or `letter NAME VARIANT` for a new grid"
   no_ink          | "this variant has no ink"
   no_letters      | "the file has no letters"
 }
@@ -27,7 +29,15 @@ pub table Problem | message: Str {
 pub data Mistake { line_number: Int, problem: Problem }
 
 // A variant whose rows are still being read.
-type Draft { line_number: Int, letter: Text, variant: Text, em: Em, rows: List<Text> = [] }
+type Draft {
+  line_number: Int,
+  letter: Text,
+  variant: Text,
+  em: Em,
+  rows: List<Text> = [],
+  indent: Text = "",
+  has_ended: Bool = false,
+}
 
 type Reader { letters: Map<Text, List<Variant>> = Map(), em: Em? = none, draft: Draft? = none }
 
@@ -62,9 +72,15 @@ fn Reader.finish_draft(edit self) {
   variants.push(draft.variant_drawn())
 }
 
-fn Reader.add_row(edit self, row: Str) {
+// Spaces and blank lines look like white, so dropping them from a grid would change its shape.
+fn Reader.add_row(edit self, line: Str) {
+  row = line.trim()
+  indent = line[..line.size - line.trim_start().size]
   if not row.bytes.all(symbol => symbol is '#' | '.' | '+') { fail Problem.bad_row }
   edit draft = @draft else fail Problem.stray_row
+  if draft.has_ended { fail Problem.detached_row }
+  if draft.rows.is_empty() { draft.indent = indent }
+  if indent != draft.indent { fail Problem.shifted_row }
   if draft.rows.first() is some(first) and first.size != row.size { fail Problem.uneven_row }
   draft.rows.push(row)
 }
@@ -72,7 +88,7 @@ fn Reader.add_row(edit self, row: Str) {
 fn Reader.add_line(edit self, line: Str, line_number: Int) {
   words = line.words().list()
   match words {
-    [] => {}
+    [] => if edit @draft is some(draft) { draft.has_ended = not draft.rows.is_empty() }
     ["em", ..] => {
       @finish_draft()
       [_, digits] = words else fail Problem.bad_em
@@ -88,7 +104,7 @@ fn Reader.add_line(edit self, line: Str, line_number: Int) {
       variant = normal_name(words[2..].join(" "))
       @draft = Draft { line_number, letter: normal_name(words[1]), variant, em }
     }
-    else => @add_row(line.trim())
+    else => @add_row(line)
   }
 }
 

@@ -73,18 +73,17 @@ test "a damaged file is read or refused" (position: u8, new_byte: u8?) {
   expect letters.size > 0 and letters.all(letter => letter.variants.size > 0)
 }
 
-fn is_refused(text: Str) -> Bool {
-  _ = parse(text) catch _ { return true }
-  false
-}
-
 test "a blank line doesn't join a dot to its stem, or one grid to the next" {
-  expect is_refused("em 8\nletter i plain\n##\n\n##\n##\n")
-  expect is_refused("em 8\nletter o a\n###\n#.#\n###\n\n// letter o b\n###\n#.#\n###\n")
+  check_mistake("em 8\nletter i plain\n##\n\n##\n##\n", 5, :detached_row)
+  check_mistake(
+    "em 8\nletter o a\n###\n#.#\n###\n\n// letter o b\n###\n#.#\n###\n",
+    8,
+    :detached_row,
+  )
 }
 
 test "a slash that's drawn with spaces isn't read as a bar" {
-  expect is_refused("em 8\nletter / plain\n  ##\n ##\n##\n")
+  check_mistake("em 8\nletter / plain\n  ##\n ##\n##\n", 4, :shifted_row)
 }
 
 // Where the ink is on the page, counted from its leftmost column and its top row.

@@ -269,3 +269,17 @@ test "soak shows the hole closing, and the ink totalling the same at each step" 
     expect run_command("soak rings o tight 999").exit_code == 2
   })
 }
+
+test "two gaps that seal are each reported at their own size" with scenarios {
+  (arch, stems) = ("#".repeat(27), "#####......#####......#####")
+  feet = "#######..########...#######"
+  drawing = "{arch}\n".repeat(5) + "{stems}\n".repeat(9) + "{feet}\n".repeat(3)
+  with_tool(() => {
+    write_file("footed", "em 40\nletter m footed\n{drawing}")
+    output = run_command("rank footed --sizes 12,7,4 --stock newsprint --no-pictures").stdout
+    seals = output.lines().filter(line => line.contains("a gap seals"))
+    expect seals.size == 2
+    expect seals[0].contains("7 pt  a gap seals into a new hole (row 6, column 7)")
+    expect seals[1].contains("4 pt  a gap seals into a new hole (row 7, column 18)")
+  })
+}

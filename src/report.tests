@@ -1,5 +1,7 @@
+import random
 import ./faults { Damage, Outcome }
 import ./grid { Cell }
+import ./pictures { variant }
 import ./press { Hundredths, Points }
 import ./regions { Counts }
 
@@ -64,4 +66,48 @@ test "other damage in the same place is another failure, but all new holes are o
     "9 pt: a hole splits (row 2, column 2), on book 3",
     "6 pt: a hole closes (row 2, column 2), on book 1",
   ]
+}
+
+// A bar with stems that hang from it, like an m. Returns it with the columns of each gap.
+fn random_comb(edit rng: random.Rng) -> (letters.Variant, List<List<Int>>) {
+  var stems = "####", gaps = List<List<Int>>()
+  for _ in 0..rng.between(2, 4) {
+    width = rng.between(2, 5)
+    gaps.push(List.filled_by(width, x => stems.size + x))
+    stems.add("{".".repeat(width)}####")
+  }
+
+  (variant(40, "{"#".repeat(stems.size)} ".repeat(4) + "{stems} ".repeat(16)), gaps)
+}
+
+fn seals_in(outcome: Outcome, columns: [Int]) -> Bool {
+  outcome.faults.any(each => each.damage == :new_hole and each.at is some(at) and columns.has(at.x))
+}
+
+// Reads the column, counted from 0, that a line of the report names.
+fn column_in(line: Str) -> Int? {
+  (_, rest) = line.cut_text("column ")
+  (digits, _) = (try rest).cut(')')
+  (try digits.to_int()) - 1
+}
+
+test "each gap that seals is reported once, at its own size and with its own papers" (seed: u32) {
+  var rng = random.new(Int(seed))
+  (comb, gaps) = random_comb(edit rng)
+  letter = Letter { name: "m", variants: [comb] }
+  papers = List.filled_by(2, sheet => Paper { stock: :newsprint, seed: Int(seed) + sheet })
+  scores = trials.score(letter, [7, 5, 3.5], papers)
+  output = ranking(letter, scores, papers)
+  seals = output.lines().filter(line => line.contains("a gap seals"))
+  for columns in gaps {
+    lines = seals.filter(line => column_in(line) is some(x) and columns.has(x))
+    first =
+      scores[0].trials.first_where(trial => trial.outcomes.any(each => seals_in(each, columns)))
+    if first is some(trial) {
+      expect lines.size == 1 and lines[0].contains(" {size_text(trial.size)} pt")
+      expect lines[0].contains("on 2 papers") == trial.outcomes.all(each => seals_in(each, columns))
+    } else {
+      expect lines.is_empty()
+    }
+  }
 }

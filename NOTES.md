@@ -31,7 +31,8 @@
 - Every grid is placed with its top left corner at the same spot on the paper.
 - Each failure is reported once, at the largest size where it happens. Its row and column are the
   drawing's, counted from 1, and name the top left of the hole, piece or gap. Two holes or two
-  accents are two failures, but all of a variant's new holes are one, as are all its stray specks.
+  accents are two failures. So are two new holes, unless a straight line of white joins them in the
+  drawing. Stray specks have no place in the drawing, and are all one failure.
 - `show`, `soak` and the picture in `rank` use the paper that spoils the most prints, or the last of
   equals. `rank` pictures the smallest size that the winner survives, or if all tie, where they fail.
 - Names are compared in Unicode's composed form, so both spellings of ñ match. Case matters.

@@ -75,8 +75,9 @@ These hold for every input, in any run that doesn't panic.
 - **Ranking.** A variant's rank is one more than the number that survive smaller, so equals share
   one. The scores come best first, with equals in the file's order.
 - **Failures.** Each fault that's found in a print is picked for the report once, at the largest
-  size where it's found, and the same damage in another place is picked separately. New holes are
-  the exception, and count as one. Naming the damage and its place is only tested.
+  size where it's found, and the same damage in another place is picked separately. New holes count
+  as one only if they're in the same gap. Telling the gaps apart is only tested, and so is naming the
+  damage and its place.
 
 Everything else is only tested: reading the file, the fibers, and turning the results into tables,
 messages and pictures. For the fibers, it's proved that papers, and the tiles that make up a paper,

@@ -53,3 +53,21 @@ pub fn Grid.set(edit self, cell: Cell, take value: T) {
 
 // Everything beyond a picture's edges is white.
 pub fn is_ink(picture: Bitmap, cell: Cell) -> Bool { picture.has(cell) and picture.at(cell) }
+
+// Whether a straight line from one cell to another meets no ink. It goes from cell to cell by their
+// sides, so it can't slip through a diagonal stroke.
+pub fn is_white_between(picture: Bitmap, from: Cell, to: Cell) -> Bool {
+  (across, down) = (to.x - from.x, to.y - from.y)
+  length = across.abs() + down.abs()
+  for step in 0..length {
+    sideways = (step * across.abs() + length / 2) / length
+    cell = Cell {
+      x: from.x + sideways * across.sign(),
+      y: from.y + (step - sideways) * down.sign(),
+    }
+
+    if is_ink(picture, cell) { return false }
+  }
+
+  not is_ink(picture, to)
+}

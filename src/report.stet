@@ -1,6 +1,6 @@
 // Words the results for the terminal.
 import unicode
-import ./events { first_events, is_same_event }
+import ./events { first_events }
 import ./faults { Fault }
 import ./letters { Letter }
 import ./paper { Paper }
@@ -58,7 +58,7 @@ fn ranking_table(scores: [Score]) -> Text {
   }
 
   for score in scores {
-    start: List<Text> = ["{score.rank_among(scores)}", score.variant, survival_text(score)]
+    start: List<Text> = ["{score.rank_among(scores)}", score.variant.name, survival_text(score)]
     rows.push(start + score.trials.map(trial => trial_text(trial)))
   }
 
@@ -73,11 +73,12 @@ pub fn fault_text(fault: Fault) -> Text {
 // Returns a row for each thing that goes wrong, at the largest size where it does.
 fn event_rows(score: Score, papers: [Paper]) -> List<List<Text>> {
   var rows = List<List<Text>>()
-  for event in first_events(score.trials) {
+  drawing = score.variant.ink
+  for event in first_events(score.trials, drawing) {
     trial = score.trials[event.trial]
-    hits = trial.outcomes.count(each => each.faults.any(other => is_same_event(other, event.fault)))
+    hits = trial.outcomes.count(each => each.faults.any(fault => event.includes(fault, drawing)))
     how_many = if hits > 1 { "{hits} papers, such as " } else { "" }
-    name: Text = if rows.is_empty() { score.variant } else { "" }
+    name: Text = if rows.is_empty() { score.variant.name } else { "" }
     rows.push([
       name,
       "{size_text(trial.size)} pt",

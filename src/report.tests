@@ -1,6 +1,7 @@
 import random
 import ./faults { Damage, Outcome }
 import ./grid { Cell }
+import ./letters { Variant }
 import ./pictures { variant }
 import ./press { Hundredths, Points }
 import ./regions { Counts }
@@ -12,7 +13,7 @@ test "each printed rank is one more than the number that survive smaller" (sizes
   in_order = sizes.filter(size => size > 0).sorted() + sizes.filter(size => size == 0)
   if in_order.is_empty() { return }
   scores = List.filled_by(in_order.size, index => Score {
-    variant: "v{index}",
+    variant: Variant { ..variant(1, "#"), name: "v{index}" },
     trials: [],
     smallest: Points.of(Hundredths.units(100 * in_order[index])),
   })
@@ -36,8 +37,10 @@ fn trial_with(size: Points, faults_by_paper: [List<Fault>]) -> Trial {
 
 fn failures_in(results: List<Trial>) -> List<Text> {
   papers = List.filled_by(3, index => Paper { stock: :book, seed: index + 1 })
-  event_rows(Score { variant: "v", trials: results, smallest: none }, papers)
-    .map(row => "{row[1]}: {row[2]}")
+  event_rows(
+    Score { variant: variant(10, "####### #..#..# #..#..#"), trials: results, smallest: none },
+    papers,
+  ).map(row => "{row[1]}: {row[2]}")
 }
 
 test "the same damage in another place is another failure, with its own count of papers" {
@@ -55,21 +58,24 @@ test "the same damage in another place is another failure, with its own count of
   ]
 }
 
-test "other damage in the same place is another failure, but all new holes are one" {
+test "other damage in the same place is another failure, and so is a new hole in another gap" {
   pinhole = Fault { damage: :new_hole, at: none }
   results: List<Trial> = [
-    trial_with(9, [[], [pinhole], [fault(:new_hole, 4, 4), fault(:hole_splits, 1, 1)]]),
-    trial_with(6, [[fault(:new_hole, 5, 4), fault(:hole_closes, 1, 1)], [], []]),
+    trial_with(9, [[], [pinhole], [fault(:new_hole, 4, 1), fault(:hole_splits, 1, 1)]]),
+    trial_with(6, [[fault(:new_hole, 5, 2), fault(:hole_closes, 1, 1)], [pinhole], []]),
+    trial_with(3, [[fault(:new_hole, 2, 1)], [fault(:new_hole, 4, 1)], [fault(:new_hole, 1, 2)]]),
   ]
   expect failures_in(results) == [
-    "9 pt: a gap seals into a new hole, on 2 papers, such as book 2",
+    "9 pt: a gap seals into a new hole, on book 2",
+    "9 pt: a gap seals into a new hole (row 2, column 5), on book 3",
     "9 pt: a hole splits (row 2, column 2), on book 3",
     "6 pt: a hole closes (row 2, column 2), on book 1",
+    "3 pt: a gap seals into a new hole (row 2, column 3), on 2 papers, such as book 1",
   ]
 }
 
 // A bar with stems that hang from it, like an m. Returns it with the columns of each gap.
-fn random_comb(edit rng: random.Rng) -> (letters.Variant, List<List<Int>>) {
+fn random_comb(edit rng: random.Rng) -> (Variant, List<List<Int>>) {
   var stems = "####", gaps = List<List<Int>>()
   for _ in 0..rng.between(2, 4) {
     width = rng.between(2, 5)

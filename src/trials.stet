@@ -84,7 +84,7 @@ fn smallest_safe_size(trials: [Trial]) -> Points? {
 }
 
 // `smallest` is none if the variant fails at the largest size.
-pub data Score { variant: Text, trials: List<Trial>, smallest: Points? }
+pub data Score { variant: Variant, trials: List<Trial>, smallest: Points? }
 
 // Surviving any size is better than surviving none.
 spec fn survives_smaller(a: Score, b: Score) -> Bool {
@@ -135,7 +135,7 @@ fn best_first(scores: [Score]) -> List<Score> {
 }
 
 fn score_variant(variant: Variant, sizes: [Points], papers: [Paper]) -> Score {
-  claim result.variant == variant.name and result.trials.size == sizes.size
+  claim result.variant == variant and result.trials.size == sizes.size
   claim every i, size in sizes { is_trial_of(result.trials[i], variant, size, papers) }
   claim is_smallest_survived(result.smallest, result.trials)
 
@@ -147,7 +147,7 @@ fn score_variant(variant: Variant, sizes: [Points], papers: [Paper]) -> Score {
   }
 
   trials = parallel.map(sizes, size => run(variant, size, papers))
-  Score { variant: variant.name, smallest: smallest_safe_size(trials), trials }
+  Score { variant, smallest: smallest_safe_size(trials), trials }
 }
 
 // Returns the variants' scores, best first. Equals stay in the order of the file.

@@ -34,7 +34,7 @@ test "a lucky pass below a failure doesn't count, in whatever order the sizes co
 
 test "equals share a rank, and a variant that never survives is last" {
   sizes: List<Points?> = [5, none, 4, 4, none]
-  scores = sizes.map(smallest => Score { variant: "", trials: [], smallest })
+  scores = sizes.map(smallest => Score { variant: variant(1, "#"), trials: [], smallest })
   expect scores.map(each => each.rank_among(scores)) == [3, 4, 1, 1, 4]
 }
 
@@ -48,7 +48,7 @@ test "a wider hole survives smaller, and a copy of a variant does exactly as wel
   ]
   papers: List<Paper> = [Paper { stock: :coated, seed: 1 }, Paper { stock: :newsprint, seed: 2 }]
   scores = score(Letter { name: "o", variants }, [12, 5, 1], papers)
-  expect scores.map(each => each.variant) == ["wide", "narrow", "twin"]
+  expect scores.map(each => each.variant.name) == ["wide", "narrow", "twin"]
   expect scores[0].smallest == 5 and scores[1].smallest == 12
   expect scores[1].trials == scores[2].trials
 }
@@ -68,10 +68,11 @@ test "each of many variants is scored on its own drawing, and on every paper" {
   sizes: List<Points> = [6, 4, 3, 2, 1.5]
   papers = List.filled_by(5, seed => Paper { stock: Stock.all[seed % 3], seed })
   scores = score(Letter { name: "o", variants }, sizes, papers)
-  expect scores.map(each => each.variant) == ["9", "5", "4", "3", "2", "1"]
+  expect scores.map(each => each.variant.name) == ["9", "5", "4", "3", "2", "1"]
   expect scores.map(each => each.smallest) == [1.5, 2, 3, 4, 6, none]
   for each in scores {
-    drawing = variants.first_where(other => other.name == each.variant) else panic("it's listed")
+    drawing =
+      variants.first_where(other => other.name == each.variant.name) else panic("it's listed")
     for index, size in sizes {
       expect each.trials[index].outcomes
         == papers.map(paper => run(drawing, size, [paper]).outcomes[0])
@@ -94,7 +95,7 @@ fn failing_below(limit: Points) -> Score {
     outcomes: [if size < limit { filled } else { sound }],
   })
 
-  Score { variant: "", smallest: smallest_safe_size(trials), trials }
+  Score { variant: variant(1, "#"), smallest: smallest_safe_size(trials), trials }
 }
 
 test "the deciding size tells the variants apart, or else shows how they all fail" {

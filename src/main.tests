@@ -283,3 +283,28 @@ test "two gaps that seal are each reported at their own size" with scenarios {
     expect seals[1].contains("4 pt  a gap seals into a new hole (row 7, column 18)")
   })
 }
+
+test "rank warns that the gap under a tilde's n could fill unnoticed" with scenarios {
+  (bar, white, stems) = ("###########\n", "...........\n", "#####.#####\n")
+  drawing = bar.repeat(3) + white.repeat(10) + bar.repeat(4) + stems.repeat(14)
+  with_tool(() => {
+    write_file("slit", "em 40\nletter ñ slit\n{drawing}")
+
+    // At this size, it prints as two blots.
+    output = run_command("rank slit --sizes 4 --no-pictures").stdout
+    expect has_row(output, ["1", "slit", "4", "pt", "ok"]) and output.contains("Note: slit ")
+  })
+}
+
+test "rank warns when a variant wins by leaving a gap unmarked" with scenarios {
+  top = "#######################\n".repeat(5) + "#####..#####......#####\n".repeat(5)
+  both = "letter m both\n{top}#####++#####..++..#####\n"
+  one = "letter m one\n{top}#####..#####..++..#####\n"
+  with_tool(() => {
+    write_file("twins", "em 40\n{both}{one}")
+    output = run_command("rank twins --sizes 5 --stock newsprint --no-pictures").stdout
+    expect has_row(output, ["1", "one", "5", "pt", "ok"])
+    expect has_row(output, ["2", "both", "no", "size", "0/3"])
+    expect output.contains("Note: one ")
+  })
+}

@@ -117,3 +117,38 @@ test "each gap that seals is reported once, at its own size and with its own pap
     }
   }
 }
+
+// What stands above a letter's gaps: nothing, an accent, a ring, or an eye of its own.
+const tops = ["", "### ... ", "### #.# ### ... ", "### #.# "]
+
+// A letter with a gap for each of these symbols, which opens in one of the four directions.
+fn gapped(name: Str, top: Str, symbols: [u8], is_flipped: Bool, is_turned: Bool) -> Variant {
+  stems = "###" + symbols.map(symbol => "{Char(symbol)}#").join("")
+  var rows = top.words().map(row => row.pad_end(stems.size, '.'))
+  rows.append(["#".repeat(stems.size), stems])
+  if is_flipped { rows.reverse() }
+  if is_turned {
+    rows = List.filled_by(stems.size, x => rows.map(row => row[x..x + 1]).join(""))
+  }
+
+  Variant { ..variant(10, rows.join(" ")), name }
+}
+
+test "a variant is noted if it marks none of its gaps or fewer than a rival, and only then" (
+  seed: Int,
+  is_flipped: Bool,
+  is_turned: Bool,
+) {
+  var rng = random.new(seed)
+  (top, gap_count) = (tops[rng.below(tops.size)], rng.below(4))
+  markings =
+    List.filled_by(rng.between(1, 3), _ => List.filled_by(gap_count, _ => ".+"[rng.below(2)]))
+  marked = markings.map(symbols => symbols.count(symbol => symbol == '+'))
+  variants =
+    List.filled_by(markings.size, i => gapped("v{i}", top, markings[i], is_flipped, is_turned))
+  notes = cautions(Letter { name: "x", variants })
+  for i, count in marked {
+    is_less_tested = (count == 0 and gap_count > 0) or marked.any(other => other > count)
+    expect notes.count("Note: v{i} ") == if is_less_tested { 1 } else { 0 }
+  }
+}

@@ -26,7 +26,8 @@
 - A grid's rows are all indented alike, and a blank line ends it. A row that breaks either rule is
   refused. A comment doesn't end a grid.
 - Each variant is judged against its own drawing. `rank` notes one whose counts differ from the first
-  variant's, and one that could pass as a blot.
+  variant's, one that has an open gap and no marks, and one with fewer marked gaps than another. An
+  open gap is white around the letter that lies between two parts of one piece, in a row or a column.
 - Marks that touch are one gap. It fills if the paper under the middle of any of them looks black.
 - Every grid is placed with its top left corner at the same spot on the paper.
 - Each failure is reported once, at the largest size where it happens. Its row and column are the

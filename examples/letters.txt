@@ -86,8 +86,8 @@ letter e plain
 ######################
 ######################
 #######...............
-#######...............
-#######...............
+#######....++.........
+#######....++.........
 .#######..............
 .###################..
 ..##################..
@@ -110,8 +110,8 @@ letter e notched
 ######################
 ######################
 #######...............
-#######...............
-#######...............
+#######....++.........
+#######....++.........
 .#######..............
 .###################..
 ..##################..
@@ -134,8 +134,8 @@ letter e deep
 ######################
 ######################
 #######...............
-#######...............
-#######...............
+#######....++.........
+#######....++.........
 .#######..............
 .###################..
 ..##################..
@@ -162,7 +162,7 @@ letter ñ plain
 ######..........######
 ######..........######
 ######..........######
-######..........######
+######....++....######
 ######..........######
 ######..........######
 ######..........######
@@ -193,7 +193,7 @@ letter ñ notched
 ######..........######
 ######..........######
 ######..........######
-######..........######
+######....++....######
 ######..........######
 ######..........######
 ######..........######
@@ -224,7 +224,7 @@ letter ñ deep
 ######..........######
 ######..........######
 ######..........######
-######..........######
+######....++....######
 ######..........######
 ######..........######
 ######..........######

@@ -33,12 +33,12 @@ test "count lists every variant" with scenarios {
     m       plain         1      0     2
     m       notched       1      0     2
     m       deep          1      0     2
-    e       plain         1      1     0
-    e       notched       1      1     0
-    e       deep          1      1     0
-    ñ       plain         2      0     0
-    ñ       notched       2      0     0
-    ñ       deep          2      0     0
+    e       plain         1      1     1
+    e       notched       1      1     1
+    e       deep          1      1     1
+    ñ       plain         2      0     1
+    ñ       notched       2      0     1
+    ñ       deep          2      0     1
 
     """
   with_tool(() => {
@@ -170,9 +170,7 @@ test "rank warns of drawings whose ranks may mislead" with scenarios {
     A size is ok if every paper keeps the shape. Otherwise it shows how many did.
 
     == l: 1 piece, 0 holes ==
-    Note: bar could pass as a blot. Mark its open gaps with + to test them.
     Note: cut is drawn with 2 pieces, 0 holes, and is judged against that.
-    Note: hair could pass as a blot. Mark its open gaps with + to test them.
 
     rank  variant  survives to   12    9
        1  bar      9 pt          ok   ok
@@ -292,7 +290,10 @@ test "rank warns that the gap under a tilde's n could fill unnoticed" with scena
 
     // At this size, it prints as two blots.
     output = run_command("rank slit --sizes 4 --no-pictures").stdout
-    expect has_row(output, ["1", "slit", "4", "pt", "ok"]) and output.contains("Note: slit ")
+    expect has_row(output, ["1", "slit", "4", "pt", "ok"])
+    expect output.contains(
+      "Note: slit could pass with its gaps filled. Mark them with + to test them.\n"
+    )
   })
 }
 
@@ -305,6 +306,8 @@ test "rank warns when a variant wins by leaving a gap unmarked" with scenarios {
     output = run_command("rank twins --sizes 5 --stock newsprint --no-pictures").stdout
     expect has_row(output, ["1", "one", "5", "pt", "ok"])
     expect has_row(output, ["2", "both", "no", "size", "0/3"])
-    expect output.contains("Note: one ")
+    expect output.contains(
+      "Note: one has fewer marked gaps than both, so its test may be easier.\n"
+    )
   })
 }

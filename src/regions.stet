@@ -334,6 +334,22 @@ pub fn Regions.counts(self) -> Counts {
   }
 }
 
+// Whether these labels, along a row or a column, have the outside between two parts of one piece.
+fn crosses_open_gap(take line: List<Int>) -> Bool {
+  line.dedup()
+  for i in 1..line.size - 1 {
+    if line[i] == outside and line[i - 1] == line[i + 1] { return true }
+  }
+
+  false
+}
+
+// An open gap, such as the one between the stems of an n, can fill without changing either count.
+pub fn Regions.has_open_gap(self) -> Bool {
+  columns = List.filled_by(@labels.width, x => @labels.rows.map(row => row[x]))
+  @labels.rows.any(row => crosses_open_gap(row)) or columns.any(column => crosses_open_gap(column))
+}
+
 // Returns the cells of a piece or a hole in the picture that was passed to `find`, top left first.
 pub fn Region.picture_cells(self) -> List<Cell> {
   @cells.map(cell => Cell { x: cell.x - 1, y: cell.y - 1 })

@@ -94,14 +94,19 @@ fn cautions(letter: Letter) -> Text {
   var text = ""
   first = regions.find(letter.variants[0].ink).counts()
   for variant in letter.variants {
-    drawn = regions.find(variant.ink).counts()
-    if drawn != first {
-      text.add("Note: {variant.name} is drawn with {drawn}, and is judged against that.\n")
+    drawn = regions.find(variant.ink)
+    if drawn.counts() != first {
+      text.add("Note: {variant.name} is drawn with {drawn.counts()}, and is judged against that.\n")
     }
 
-    if drawn.pieces == 1 and drawn.holes == 0 and variant.gaps.is_empty() {
+    better_marked = letter.variants.first_where(other => other.gaps.size > variant.gaps.size)
+    if variant.gaps.is_empty() and drawn.has_open_gap() {
       text.add(
-        "Note: {variant.name} could pass as a blot. Mark its open gaps with + to test them.\n"
+        "Note: {variant.name} could pass with its gaps filled. Mark them with + to test them.\n"
+      )
+    } else if better_marked is some(other) {
+      text.add(
+        "Note: {variant.name} has fewer marked gaps than {other.name}, so its test may be easier.\n"
       )
     }
   }

@@ -9,6 +9,13 @@
   pass is taken for luck. A variant survives down to the last size before its first failure.
 - **Which real papers and ink?** SPEC.md names none. The stocks are plausible, not measured, so the
   order of the variants means more than the sizes do.
+- **Are three sheets of each stock enough to rank by?** One bad sheet fails a size, so close ranks
+  depend on the seed. The sample ñ's notches beat its plain form on seed 1, and tie on seed 4.
+  The default stays at three, for speed. It could be raised, or ranks could go by the share of sheets.
+- **Should variants that face different tests be ranked together?** They are, so a solid o beats a
+  ring, with a note. There's no note if variants have equally many marks in different places, or if
+  one sits elsewhere in its grid and so meets other fibers, which can move it by a size. Such a letter
+  could be refused instead.
 
 ## Rules that must always hold
 1. No ink appears or vanishes: wet and dried ink total the amount applied, after every step.

@@ -31,9 +31,13 @@ shape, and otherwise shows how many did. Below it come the failures, and a pictu
     ##..##
     ##..##
 
-A `#` is ink and a `.` is white. A `+` is white that has to stay open. Mark the gaps of a letter
-such as m or n with it, since they aren't holes, and a blot has the same counts as an m. Repeat
-`letter NAME VARIANT` for each variant, and put each mark at the same place in all of them.
+A `#` is ink and a `.` is white, so don't draw white with spaces or blank lines. A `+` is white that
+has to stay open. Mark the gaps of a letter such as m, n or e with it, since they aren't holes, and a
+blot has the same counts as an m. Put the mark in the middle of its gap, because ink soon covers one
+that's beside a stroke. A notch that's meant to fill needs no mark.
+
+Repeat `letter NAME VARIANT` for each variant. Put the letter and its marks at the same place in all
+the grids, so that the variants meet the same fibers and face the same test.
 
 ## How a variant is judged
 
@@ -46,11 +50,13 @@ such as m or n with it, since they aren't holes, and a blot has the same counts 
 - **Touching.** Ink touches ink along a side or at a corner. White touches white only along a side.
   A hole is white that isn't joined to the outside.
 - **Passing.** A variant passes a size if, on every paper, it has as many pieces and holes as its
-  drawing, they are the same ones, and every `+` is still white.
+  drawing, they are the same ones, and the middle of every `+` is still white.
 - **Ranking.** A variant survives down to the last size before its first failure. Equals share a
   rank, and finer `--sizes` may tell them apart.
 
 The stocks aren't measured from real paper, so trust the order of the variants more than the sizes.
+A lead of a single size can be the luck of the fibers, so check it with more `--sheets` or another
+`--seed`.
 
 ## What's proved
 
@@ -66,7 +72,7 @@ These hold for every input, in any run that doesn't panic.
 - **Papers.** Every command that prints a letter tests it on just the papers that its options ask
   for, each once, and on at least one. Reading the options is only tested.
 - **Passing.** A variant never passes a size if its print on any of those papers changes either
-  count, or blackens a cell of a marked gap. Finding the marks and the paper under them is only
+  count, or blackens the middle of any `+`. Finding the marks and the paper under them is only
   tested. So are the rule that the holes and pieces are the same ones, and that a good print
   has no faults.
 - **Scores.** Each variant has one score, made from its own drawing at every size on every paper.
@@ -79,10 +85,10 @@ These hold for every input, in any run that doesn't panic.
   as one only if they're in the same gap. Telling the gaps apart is only tested, and so is naming the
   damage and its place.
 
-Everything else is only tested: reading the file, the fibers, and turning the results into tables,
-messages and pictures. For the fibers, it's proved that papers, and the tiles that make up a paper,
-all have different numbers to seed them. That the fibers then differ, and are the same for every
-variant and in every run, is tested.
+Everything else is only tested: reading the file, the fibers, the notes on untested gaps, and
+turning the results into tables, messages and pictures. For the fibers, it's proved that papers, and
+the tiles that make up a paper, all have different numbers to seed them. That the fibers then
+differ, and are the same for every variant and in every run, is tested.
 
 That no cell's ink is ever negative or more than a full film is part of its type, which is checked
 as the program runs unless the compiler can rule it out. So are indexes and overflow.

@@ -63,8 +63,6 @@ pub fn first_events(trials: [Trial], drawing: Bitmap) -> List<Event> {
     invariant every event in events { event.trial <= position }
 
     for paper, outcome in trial.outcomes {
-      invariant are_real_and_distinct(events, trials, drawing)
-        and covers(events, trials, position, drawing)
       invariant every event in events { event.trial <= position }
       invariant every done in 0..paper {
         reports_by(events, trial.outcomes[done].faults, position, drawing)

@@ -166,8 +166,6 @@ fn divide(picture: Bitmap) -> Regions {
   var labels = grid.filled_by(picture.width, picture.height(), _ => unlabeled)
   var all = List<Region>()
   for y in 0..picture.height() {
-    invariant is_exact_so_far(picture, all, labels)
-
     for x in 0..picture.width {
       invariant is_exact_so_far(picture, all, labels)
       invariant if picture.has(top_left) {

@@ -2,6 +2,7 @@
 import cli
 import io
 import system
+import ./comparisons
 import ./letters { Letter, Variant }
 import ./paper { Paper, Stock }
 import ./press { Points }
@@ -13,14 +14,17 @@ import ./views
 // Soaks ink from letter shapes into paper, and finds how small each variant survives.
 data Options {
   stocks: List<Stock>,  // only this kind of paper
-  sheets: Sheets = 3,   // how many papers of each stock
+  sheets: Sheets?,      // how many papers of each stock (3 by default, or 20 for compare)
   seed: u32 = 1,        // the seed of each stock's first paper; the others count up from it
   command: Command,
 }
 
 type Command =
-  | count(file: cli.File)         // count the pieces, holes and marked gaps in each drawing
-  | rank(file: cli.File, Survey)  // find where each variant fails, and rank the variants
+  | count(file: cli.File)  // count the pieces, holes and marked gaps in each drawing
+  // find where each variant fails, and rank the variants
+  | rank(file: cli.File, Survey, RankOptions)
+  // set each variant against a base, sheet by sheet, and choose the best
+  | compare(file: cli.File, Survey, CompareOptions)
   // show a letter's variants as printed at one size
   | show(file: cli.File, letter: Text, size: Points)
   // follow one variant step by step, as its ink spreads and dries
@@ -29,7 +33,14 @@ type Command =
 data Survey {
   letters: List<Text>,           // only this letter
   sizes: Sizes = Sizes.usual(),  // the print sizes in points
-  no_pictures: Bool,             // leave out the printed shapes
+}
+
+data RankOptions {
+  no_pictures: Bool,  // leave out the printed shapes
+}
+
+data CompareOptions {
+  base: Text?,  // the variant to compare the others with (each letter's first by default)
 }
 
 type Sheets = u16 where it >= 1, "has to be at least 1"
@@ -39,6 +50,7 @@ Options is cli.Cli {
 }
 
 Survey is cli.Cli { letters as "--letter NAME", sizes as "--sizes LIST" }
+CompareOptions is cli.Cli { base as "--base NAME" }
 
 // Something that the user has to put right before the command can run.
 type Refusal { message: Text }
@@ -50,9 +62,14 @@ fn read_letters(file: cli.File) -> List<Letter> {
   }
 }
 
+// A verdict needs more sheets than a rank, to tell a working trap from luck.
+fn Options.sheet_count(self) -> Sheets {
+  @sheets else if @command is :compare(..) { 20 } else { 3 }
+}
+
 // If the command names no stock, it asks for all of them.
 spec fn Options.asks_for(self, paper: Paper) -> Bool {
-  (@stocks.size == 0 or @stocks.has(paper.stock)) and @seed <= paper.seed < @seed + @sheets
+  (@stocks.size == 0 or @stocks.has(paper.stock)) and @seed <= paper.seed < @seed + @sheet_count()
 }
 
 // The papers go stock by stock from the tightest, and then by seed, with none repeated.
@@ -74,7 +91,7 @@ fn Options.papers(self) -> List<Paper> {
   var papers = List<Paper>()
   for position, stock in Stock.all {
     if not @stocks.is_empty() and not @stocks.has(stock) { continue }
-    for sheet in 0..Int(@sheets) {
+    for sheet in 0..Int(@sheet_count()) {
       invariant every paper: Paper {
         papers.has(paper)
           == (@asks_for(paper)
@@ -111,24 +128,41 @@ fn check_fit(letter: Letter, size: Points) {
   }
 }
 
-fn Survey.chosen_letters(self, file: cli.File) -> List<Letter> {
-  all = read_letters(file)
+fn Survey.chosen_letters(self, all: [Letter]) -> List<Letter> {
   chosen = if @letters.is_empty() { all } else { @letters.map(name => find_letter(all, name)) }
   for letter in chosen { check_fit(letter, @sizes.largest_first[0]) }
   chosen
 }
 
-fn rank(file: cli.File, survey: Survey, papers: [Paper]) {
+fn rank(file: cli.File, survey: Survey, options: RankOptions, papers: [Paper]) {
   claim before trials.score(_, sizes, _) { sizes == survey.sizes.largest_first }
 
-  chosen = survey.chosen_letters(file)
+  chosen = survey.chosen_letters(read_letters(file))
   io.write_stdout(report.heading(papers))
   for letter in chosen {
     scores = trials.score(letter, survey.sizes.largest_first, papers)
     io.write_stdout(report.ranking(letter, scores, papers))
-    if not survey.no_pictures {
+    if not options.no_pictures {
       io.write_stdout("\n" + views.printed_shapes(letter, trials.deciding_size(scores), papers))
     }
+  }
+}
+
+fn CompareOptions.base_of(self, letter: Letter) -> Variant {
+  if @base is some(name) { find_variant(letter, name) } else { letter.variants[0] }
+}
+
+fn compare(file: cli.File, survey: Survey, options: CompareOptions, papers: [Paper]) {
+  all = read_letters(file)
+  names = Set.of(survey.chosen_letters(all).map(letter => letter.name))
+  chosen = all.filter(letter => names.has(letter.name))
+
+  // A missing base is refused before anything is printed.
+  bases = chosen.map(letter => options.base_of(letter))
+  io.write_stdout(report.paper_list(papers))
+  for index, letter in chosen {
+    comparison = comparisons.compare(letter, bases[index])
+    if letter.variants.size > 1 { io.write_stdout(report.section(comparison)) }
   }
 }
 
@@ -152,7 +186,8 @@ fn run(options: Options) {
         views.soaking(letter.name, find_variant(letter, variant), size, options.papers())
       )
     }
-    :rank(file, survey) => rank(file, survey, options.papers())
+    :rank(file, survey, own) => rank(file, survey, own, options.papers())
+    :compare(file, survey, own) => compare(file, survey, own, options.papers())
   }
 }
 

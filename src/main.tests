@@ -311,3 +311,50 @@ test "rank warns when a variant wins by leaving a gap unmarked" with scenarios {
     )
   })
 }
+
+test "compare tries twenty papers of every stock, or else just those asked for" with scenarios {
+  (options, listed) = each(
+    ("", "coated 1 to 20, book 1 to 20, newsprint 1 to 20"),
+    ("--sheets 3", "coated 1 to 3, book 1 to 3, newsprint 1 to 3"),
+    ("--stock book --seed 7", "book 7 to 26"),
+  )
+  with_tool(() => {
+    output = run_command("compare rings --sizes 0.5 {options}").stdout
+    expect output.starts_with("Test papers: {listed}\n\n== o: against tight ==\n")
+  })
+}
+
+test "compare refuses what rank does, and a missing base, before it prints anything"
+    with scenarios {
+  with_tool(() => {
+    write_file("late", "em 2\nletter a short\n#\nletter c long\n###\n")
+    for request in ["x", "bad", "letters --letter q", "late --sizes 100", "rings --sheets 0"] {
+      refusal = run_command("compare {request}")
+      expect refusal.exit_code == 2 and refusal == run_command("rank {request}")
+    }
+
+    expect run_command("compare late --base short") == refused("c has no variant short")
+    expect run_command("compare late --base short --letter a --sizes 1").exit_code == 0
+    expect run_command("compare rings --no-pictures").exit_code == 2
+    expect run_command("rank rings --base open").exit_code == 2
+  })
+}
+
+test "compare takes each letter once, in the file's order, against the named base" with scenarios {
+  drawings = ["ñ", "x", "a"].map(name => "letter {name} cut\n#.#\nletter {name} año\n###\n")
+  expected = """
+    Test papers: book 1
+
+    == ñ: against año ==
+    cut is not compared: different counts.
+
+    == a: against año ==
+    cut is not compared: different counts.
+
+    """
+  with_tool(() => {
+    write_file("three", "em 10\n{drawings.join("")}")
+    options = "--letter a --letter n\u{303} --letter a --base an\u{303}o --stock book --sheets 1"
+    expect run_command("compare three {options}").stdout.starts_with(expected)
+  })
+}

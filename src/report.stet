@@ -1,5 +1,6 @@
 // Words the results for the terminal.
 import unicode
+import ./comparisons { Comparison }
 import ./events { first_events }
 import ./faults { Fault }
 import ./letters { Letter }
@@ -26,13 +27,17 @@ pub fn counts(letters: [Letter]) -> Text {
   unicode.format_table(rows, [:left, :left, :right, :right, :right])
 }
 
-pub fn heading(papers: [Paper]) -> Text {
+pub fn paper_list(papers: [Paper]) -> Text {
   stocks = papers.group_by(paper => paper.stock).map((stock, sheets) => {
     last = if sheets.size > 1 { " to {sheets[sheets.size - 1].seed}" } else { "" }
     "{stock.name} {sheets[0].seed}{last}"
   })
 
-  "Test papers: {stocks.join(", ")}\nA size is ok if every paper keeps the shape. Otherwise it shows how many did.\n"
+  "Test papers: {stocks.join(", ")}\n"
+}
+
+pub fn heading(papers: [Paper]) -> Text {
+  "{paper_list(papers)}A size is ok if every paper keeps the shape. Otherwise it shows how many did.\n"
 }
 
 fn survival_text(score: Score) -> Text {
@@ -125,4 +130,13 @@ pub fn ranking(letter: Letter, scores: [Score], papers: [Paper]) -> Text {
   }
 
   sections.join("\n")
+}
+
+pub fn section(comparison: Comparison) -> Text {
+  var text = "\n== {comparison.letter}: against {comparison.base.name} ==\n"
+  for (name, difference) in comparison.left_out {
+    text.add("{name} is not compared: different {difference.name}.\n")
+  }
+
+  text
 }

@@ -1,0 +1,18 @@
+// Tells how two drawings differ. Their grids align at the top left, and are white beyond their
+// edges.
+import ./grid { Cell }
+import ./letters { Variant }
+import ./regions
+
+// A reason that two drawings would face different tests.
+pub type Difference = em | counts | marks
+
+fn marked_cells(variant: Variant) -> Set<Cell> { Set.of(variant.gaps.flat_map(gap => copy gap)) }
+
+// Returns the first reason, or none if it's fair to compare them.
+pub fn difference(a: Variant, b: Variant) -> Difference? {
+  if a.em != b.em { return :em }
+  if regions.find(a.ink).counts() != regions.find(b.ink).counts() { return :counts }
+  if marked_cells(a) != marked_cells(b) { return :marks }
+  none
+}

@@ -1,0 +1,18 @@
+import ./pictures { variant }
+
+const marked_n = "#### #++# #..#"
+
+test "the first reason of em, counts and marks is given, whichever drawing is the base" {
+  (em, drawing, reason): (Int, Str, Difference?) = each(
+    (11, "#### #..# ####", :em),
+    (10, "#### #..# ####", :counts),
+    (10, "#..# #++# #..#", :counts),
+    (10, "#### #..# #..#", :marks),
+    (10, "#### #+.# #..#", :marks),
+    (10, "#### #..# #++#", :marks),
+    (10, ".#### .#++# .#..#", :marks),
+    (10, "####.. #++#.. #..##. ......", none),
+  )
+  (a, b) = (variant(10, marked_n), variant(em, drawing))
+  expect difference(a, b) == reason and difference(b, a) == reason
+}

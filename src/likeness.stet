@@ -1,6 +1,6 @@
 // Tells how two drawings differ. Their grids align at the top left, and are white beyond their
 // edges.
-import ./grid { Cell }
+import ./grid { Bitmap, Cell }
 import ./letters { Variant }
 import ./regions
 
@@ -15,4 +15,18 @@ pub fn difference(a: Variant, b: Variant) -> Difference? {
   if regions.find(a.ink).counts() != regions.find(b.ink).counts() { return :counts }
   if marked_cells(a) != marked_cells(b) { return :marks }
   none
+}
+
+// Counts the cells that are ink in just one of the two.
+pub fn changed_cells(a: Bitmap, b: Bitmap) -> Int { ink_only_in(a, b) + ink_only_in(b, a) }
+
+fn ink_only_in(picture: Bitmap, other: Bitmap) -> Int {
+  var count = 0
+  for y, row in picture.rows {
+    for x, is_ink in row {
+      if is_ink and not grid.is_ink(other, Cell { x, y }) { count += 1 }
+    }
+  }
+
+  count
 }

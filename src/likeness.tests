@@ -1,4 +1,4 @@
-import ./pictures { variant }
+import ./pictures { picture, variant }
 
 const marked_n = "#### #++# #..#"
 
@@ -15,4 +15,15 @@ test "the first reason of em, counts and marks is given, whichever drawing is th
   )
   (a, b) = (variant(10, marked_n), variant(em, drawing))
   expect difference(a, b) == reason and difference(b, a) == reason
+}
+
+test "changed cells are ink in just one drawing, even beyond the other's edges" {
+  (a, b, changed) = each(
+    ("## #.", "## #.", 0),
+    ("## #.", "##. #.. ...", 0),
+    ("## #.", "#. ##", 2),
+    ("###", "# # # #", 5),
+  )
+  expect changed_cells(picture(a), picture(b)) == changed
+  expect changed_cells(picture(b), picture(a)) == changed
 }

@@ -161,7 +161,7 @@ fn compare(file: cli.File, survey: Survey, options: CompareOptions, papers: [Pap
   bases = chosen.map(letter => options.base_of(letter))
   io.write_stdout(report.paper_list(papers))
   for index, letter in chosen {
-    comparison = comparisons.compare(letter, bases[index])
+    comparison = comparisons.compare(letter, bases[index], survey.sizes, papers)
     if letter.variants.size > 1 { io.write_stdout(report.section(comparison)) }
   }
 }

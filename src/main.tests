@@ -358,3 +358,16 @@ test "compare takes each letter once, in the file's order, against the named bas
     expect run_command("compare three {options}").stdout.starts_with(expected)
   })
 }
+
+test "compare counts the sheets that a variant wins, and swapping the base swaps them"
+    with scenarios {
+  (base, row) = each(
+    ("tight", "open 10 newsprint 5 0 0 no size 3 pt helps"),
+    ("open", "tight 10 newsprint 0 0 5 3 pt no size hurts"),
+  )
+  with_tool(() => {
+    output =
+      run_command("compare rings --base {base} --stock newsprint --sheets 5 --sizes 3").stdout
+    expect has_row(output, row.words().list())
+  })
+}

@@ -1,11 +1,11 @@
 // Words the results for the terminal.
 import unicode
-import ./comparisons { Comparison }
+import ./comparisons { Challenger, Comparison }
 import ./events { first_events }
 import ./faults { Fault }
 import ./letters { Letter }
 import ./paper { Paper }
-import ./press { size_text }
+import ./press { Points, size_text }
 import ./regions
 import ./trials { Score, Trial }
 
@@ -40,8 +40,8 @@ pub fn heading(papers: [Paper]) -> Text {
   "{paper_list(papers)}A size is ok if every paper keeps the shape. Otherwise it shows how many did.\n"
 }
 
-fn survival_text(score: Score) -> Text {
-  size = score.smallest else return "no size"
+fn survival_text(smallest: Points?) -> Text {
+  size = smallest else return "no size"
   "{size_text(size)} pt"
 }
 
@@ -63,7 +63,11 @@ fn ranking_table(scores: [Score]) -> Text {
   }
 
   for score in scores {
-    start: List<Text> = ["{score.rank_among(scores)}", score.variant.name, survival_text(score)]
+    start: List<Text> = [
+      "{score.rank_among(scores)}",
+      score.variant.name,
+      survival_text(score.smallest),
+    ]
     rows.push(start + score.trials.map(trial => trial_text(trial)))
   }
 
@@ -132,11 +136,35 @@ pub fn ranking(letter: Letter, scores: [Score], papers: [Paper]) -> Text {
   sections.join("\n")
 }
 
+fn verdict_table(challengers: [Challenger]) -> Text {
+  var rows: List<List<Text>> = [
+    ["variant", "changed", "stock", "wins", "ties", "losses", "was", "now", "verdict"],
+  ]
+  for challenger in challengers {
+    for tally in challenger.tallies {
+      rows.push([
+        challenger.score.variant.name,
+        "{challenger.changed}",
+        tally.stock.name,
+        "{tally.wins}",
+        "{tally.ties}",
+        "{tally.losses}",
+        survival_text(tally.was),
+        survival_text(tally.now),
+        tally.verdict.label,
+      ])
+    }
+  }
+
+  unicode.format_table(rows, [:left, :right, :left, :right, :right, :right])
+}
+
 pub fn section(comparison: Comparison) -> Text {
-  var text = "\n== {comparison.letter}: against {comparison.base.name} ==\n"
+  var text = "\n== {comparison.letter}: against {comparison.base.variant.name} ==\n"
   for (name, difference) in comparison.left_out {
     text.add("{name} is not compared: different {difference.name}.\n")
   }
 
+  if not comparison.challengers.is_empty() { text.add(verdict_table(comparison.challengers)) }
   text
 }

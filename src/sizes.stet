@@ -12,6 +12,8 @@ pub fn Sizes.usual() -> Sizes {
   Sizes { largest_first: [12, 10, 9, 8, 7, 6.5, 6, 5.5, 5, 4.5, 4, 3.5, 3] }
 }
 
+pub fn Sizes.smallest(self) -> Points { @largest_first[@largest_first.size - 1] }
+
 Sizes is Shown {
   fn text(self) -> Text { @largest_first.map(size => size_text(size)).join(",") }
 }

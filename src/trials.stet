@@ -91,10 +91,22 @@ spec fn survives_smaller(a: Score, b: Score) -> Bool {
   a.smallest is some(size) and (b.smallest is none or (b.smallest is some(other) and size < other))
 }
 
-fn Score.beats(self, other: Score) -> Bool {
-  size = @smallest else return false
-  other_size = other.smallest else return true
+// Compares two sizes that were survived, where none is the worst.
+pub fn is_better(survived: Points?, other: Points?) -> Bool {
+  size = survived else return false
+  other_size = other else return true
   size < other_size
+}
+
+fn Score.beats(self, other: Score) -> Bool { is_better(@smallest, other.smallest) }
+
+// Returns the size that the variant survives to on the paper at this position alone.
+pub fn Score.smallest_on(self, paper: Size) -> Points? {
+  smallest_safe_size(@trials.map(trial => Trial {
+    size: trial.size,
+    drawn: trial.drawn,
+    outcomes: [trial.outcomes[paper]],
+  }))
 }
 
 // The best rank is 1. Variants that survive equally share a rank.
@@ -134,7 +146,7 @@ fn best_first(scores: [Score]) -> List<Score> {
   scores.sorted_by(each => each.rank_among(scores))
 }
 
-fn score_variant(variant: Variant, sizes: [Points], papers: [Paper]) -> Score {
+pub fn score_variant(variant: Variant, sizes: [Points], papers: [Paper]) -> Score {
   claim result.variant == variant and result.trials.size == sizes.size
   claim every i, size in sizes { is_trial_of(result.trials[i], variant, size, papers) }
   claim is_smallest_survived(result.smallest, result.trials)

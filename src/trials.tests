@@ -104,3 +104,13 @@ test "the deciding size tells the variants apart, or else shows how they all fai
   expect deciding_size([failing_below(9)]) == 8
   expect deciding_size([failing_below(1)]) == 4
 }
+
+test "on one paper, a lucky pass doesn't count, and nor does another paper's failure" {
+  trials: List<Trial> = [
+    Trial { size: 8, drawn: ring, outcomes: [sound, sound, filled] },
+    Trial { size: 6, drawn: ring, outcomes: [sound, filled, sound] },
+    Trial { size: 4, drawn: ring, outcomes: [sound, sound, sound] },
+  ]
+  score = Score { variant: variant(1, "#"), trials, smallest: none }
+  expect List.filled_by(3, paper => score.smallest_on(paper)) == [4, 8, none]
+}

@@ -1,0 +1,60 @@
+// Weighs a variant against the base on one stock, from the size that each survives to on each
+// sheet.
+import ./paper { Stock }
+import ./press { Points }
+import ./trials { is_better }
+
+// The sizes that the base and the variant survive to on the same sheet.
+pub data Pair { base: Points?, variant: Points? }
+
+pub table Verdict | label: Str {
+  helps           | "helps"
+  hurts           | "hurts"
+  both_pass       | "both pass"
+  unclear         | "unclear"
+}
+
+// `was` and `now` are the sizes that the base and the variant survive on at least half the sheets.
+pub data Tally {
+  stock: Stock,
+  wins: Size,
+  ties: Size,
+  losses: Size,
+  was: Points?,
+  now: Points?,
+  verdict: Verdict,
+}
+
+// If luck decided each sheet, a lead this large would be over two standard deviations.
+fn is_clear_lead(wins: Size, losses: Size) -> Bool {
+  lead = i128(wins) - losses
+  lead * lead > 4 * (wins + losses)
+}
+
+// Returns the smallest size that's survived on at least half of the sheets.
+fn median_size(survived: [Points?]) -> Points? {
+  survived.filter_map(size => size).sorted().get(survived.size.ceil_div(2) - 1)
+}
+
+// `smallest_tried` is the last of the print sizes, so whatever survives to it passes them all.
+pub fn Tally.new(stock: Stock, sheets: [Pair], smallest_tried: Points) -> Tally {
+  wins = sheets.count(sheet => is_better(sheet.variant, sheet.base))
+  losses = sheets.count(sheet => is_better(sheet.base, sheet.variant))
+  verdict: Verdict = if is_clear_lead(wins, losses) {
+    if wins > losses { :helps } else { :hurts }
+  } else if sheets.all(sheet => sheet.base == smallest_tried and sheet.variant == smallest_tried) {
+    :both_pass
+  } else {
+    :unclear
+  }
+
+  Tally {
+    stock,
+    wins,
+    ties: sheets.size - wins - losses,
+    losses,
+    was: median_size(sheets.map(sheet => sheet.base)),
+    now: median_size(sheets.map(sheet => sheet.variant)),
+    verdict,
+  }
+}

@@ -6,8 +6,9 @@ import ./sizes { Sizes }
 import ./tallies { Pair, Tally }
 import ./trials { Score }
 
-// A variant that was set against the base. It has a tally for each stock that was tested.
-pub data Challenger { score: Score, changed: Int, tallies: List<Tally> }
+// A variant that was set against the base. It has a tally for each stock that was tested, and
+// `sizes_survived` is added up over all the papers.
+pub data Challenger { score: Score, changed: Int, tallies: List<Tally>, sizes_survived: Int }
 
 // `left_out` names the variants that can't be compared fairly. Both lists are in the file's order.
 pub data Comparison {
@@ -34,6 +35,7 @@ fn Challenger.new(base: Score, take score: Score, sizes: Sizes, papers: [Paper])
     tallies: stocks.map(
       stock => Tally(stock, pairs_on(stock, base, score, papers), sizes.smallest())
     ),
+    sizes_survived: List.filled_by(papers.size, paper => score.sizes_survived_on(paper)).sum(),
     score,
   }
 }
@@ -52,4 +54,16 @@ pub fn compare(letter: Letter, base: Variant, sizes: Sizes, papers: [Paper]) -> 
   }
 
   Comparison { letter: letter.name, base: base_score, left_out, challengers }
+}
+
+fn Challenger.qualifies(self) -> Bool {
+  @tallies.any(tally => tally.verdict == :helps)
+    and not @tallies.any(tally => tally.verdict == :hurts)
+}
+
+// Returns the score of the variant to use, which is the base if no other qualifies.
+pub fn Comparison.choice(self) -> Score {
+  qualified = @challengers.filter(each => each.qualifies())
+  best = qualified.min_by(each => (-each.sizes_survived, each.changed)) else return @base
+  best.score
 }

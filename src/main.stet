@@ -3,6 +3,7 @@ import cli
 import io
 import system
 import ./comparisons
+import ./font { Choice }
 import ./letters { Letter, Variant }
 import ./paper { Paper, Stock }
 import ./press { Points }
@@ -160,10 +161,14 @@ fn compare(file: cli.File, survey: Survey, options: CompareOptions, papers: [Pap
   // A missing base is refused before anything is printed.
   bases = chosen.map(letter => options.base_of(letter))
   io.write_stdout(report.paper_list(papers))
+  var choices = List<Choice>()
   for index, letter in chosen {
     comparison = comparisons.compare(letter, bases[index], survey.sizes, papers)
     if letter.variants.size > 1 { io.write_stdout(report.section(comparison)) }
+    choices.push(Choice(letter.name, comparison.choice()))
   }
+
+  io.write_stdout(report.choices(choices))
 }
 
 fn run(options: Options) {

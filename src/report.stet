@@ -3,6 +3,7 @@ import unicode
 import ./comparisons { Challenger, Comparison }
 import ./events { first_events }
 import ./faults { Fault }
+import ./font { Choice }
 import ./letters { Letter }
 import ./paper { Paper }
 import ./press { Points, size_text }
@@ -167,4 +168,14 @@ pub fn section(comparison: Comparison) -> Text {
 
   if not comparison.challengers.is_empty() { text.add(verdict_table(comparison.challengers)) }
   text
+}
+
+// `all` is in the file's order.
+pub fn choices(all: [Choice]) -> Text {
+  var rows: List<List<Text>> = [["letter", "choice", "survives to"]]
+  for choice in font.weakest_first(all) {
+    rows.push([choice.letter, choice.variant.name, survival_text(choice.smallest)])
+  }
+
+  "\n== Choices ==\n{unicode.format_table(rows, [])}"
 }

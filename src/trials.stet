@@ -109,6 +109,12 @@ pub fn Score.smallest_on(self, paper: Size) -> Points? {
   }))
 }
 
+// Counts the sizes that the variant survives on the paper at this position.
+pub fn Score.sizes_survived_on(self, paper: Size) -> Size {
+  smallest = @smallest_on(paper) else return 0
+  @trials.count(trial => trial.size >= smallest)
+}
+
 // The best rank is 1. Variants that survive equally share a rank.
 pub fn Score.rank_among(self, rivals: [Score]) -> Int {
   claim result == 1 + rivals.count(rival => survives_smaller(rival, self))

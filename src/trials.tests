@@ -113,4 +113,5 @@ test "on one paper, a lucky pass doesn't count, and nor does another paper's fai
   ]
   score = Score { variant: variant(1, "#"), trials, smallest: none }
   expect List.filled_by(3, paper => score.smallest_on(paper)) == [4, 8, none]
+  expect List.filled_by(3, paper => score.sizes_survived_on(paper)) == [3, 1, 0]
 }

@@ -1,0 +1,37 @@
+import ./pictures { variant }
+import ./tallies { Verdict }
+
+fn score_named(name: Str) -> Score {
+  Score { variant: Variant { ..variant(1, "#"), name }, trials: [], smallest: none }
+}
+
+// A made-up challenger, with these verdicts on the first stocks.
+fn challenger(name: Str, verdicts: [Verdict], sizes_survived: Int, changed: Int) -> Challenger {
+  tallies =
+    List.filled_by(verdicts.size, i => Tally { ..Tally(Stock.all[i], [], 1), verdict: verdicts[i] })
+  Challenger { score: score_named(name), changed, tallies, sizes_survived }
+}
+
+fn chosen_from(challengers: List<Challenger>) -> Text {
+  Comparison {
+    letter: "x",
+    base: score_named("base"),
+    left_out: [],
+    challengers,
+  }.choice().variant.name
+}
+
+test "the base is kept unless a variant helps on some stock and hurts on none" {
+  mixed = challenger("mixed", [:helps, :helps, :hurts], 99, 1)
+  lucky = challenger("lucky", [:both_pass, :unclear, :unclear], 99, 1)
+  expect chosen_from([]) == "base" and chosen_from([mixed, lucky]) == "base"
+  expect chosen_from([mixed, lucky, challenger("trap", [:both_pass, :unclear, :helps], 9, 9)])
+    == "trap"
+}
+
+test "the choice survives the most sizes, then changes the fewest cells, then comes first" {
+  (first, second) = (challenger("first", [:helps], 10, 5), challenger("second", [:helps], 10, 5))
+  expect chosen_from([first, second]) == "first"
+  expect chosen_from([first, second, challenger("subtle", [:helps], 10, 4)]) == "subtle"
+  expect chosen_from([first, challenger("strong", [:helps], 11, 50), second]) == "strong"
+}

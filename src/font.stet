@@ -14,3 +14,16 @@ pub fn Choice.new(letter: Str, score: Score) -> Choice {
 pub fn weakest_first(choices: [Choice]) -> List<Choice> {
   choices.sorted_by(choice => if choice.smallest is some(size) { (1, -size.units) } else { (0, 0) })
 }
+
+// Returns the size that every choice survives to.
+pub fn survives_to(choices: [Choice]) -> Points? {
+  if choices.any(choice => choice.smallest is none) { return none }
+  choices.filter_map(choice => choice.smallest).max()
+}
+
+// Returns the letters at the weakest size, unless every choice passes every size.
+pub fn held_back_by(choices: [Choice], smallest_tried: Points) -> List<Text> {
+  weakest = survives_to(choices)
+  if weakest == smallest_tried { return [] }
+  choices.filter(choice => choice.smallest == weakest).map(choice => choice.letter)
+}

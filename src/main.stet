@@ -168,7 +168,7 @@ fn compare(file: cli.File, survey: Survey, options: CompareOptions, papers: [Pap
     choices.push(Choice(letter.name, comparison.choice()))
   }
 
-  io.write_stdout(report.choices(choices))
+  io.write_stdout(report.choices(choices, survey.sizes.smallest()))
 }
 
 fn run(options: Options) {

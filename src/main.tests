@@ -371,3 +371,22 @@ test "compare counts the sheets that a variant wins, and swapping the base swaps
     expect has_row(output, row.words().list())
   })
 }
+
+test "compare warns of the open gaps of the choices, and not of other variants" with scenarios {
+  (bare, marked) = ("###\n#.#\n#.#\n", "###\n#+#\n#.#\n")
+  u = "letter u plain\n#.#\n#.#\n###\n"
+  m = "letter m marked\n{marked}letter m bare\n{bare}"
+  expected = """
+    letter  choice  survives to
+    n       plain   no size
+    u       plain   6 pt
+    m       marked  6 pt
+    The font survives to no size, held back by n.
+    Open gaps are untested in u, n.
+
+    """
+  with_tool(() => {
+    write_file("open", "em 8\n{u}{m}em 2000\nletter n plain\n{bare}")
+    expect run_command("compare open --sizes 6 --sheets 1").stdout.ends_with(expected)
+  })
+}

@@ -4,10 +4,10 @@ import ./comparisons { Challenger, Comparison }
 import ./events { first_events }
 import ./faults { Fault }
 import ./font { Choice }
-import ./letters { Letter }
+import ./letters { Letter, Variant }
 import ./paper { Paper }
 import ./press { Points, size_text }
-import ./regions
+import ./regions { Regions }
 import ./trials { Score, Trial }
 
 pub fn counts(letters: [Letter]) -> Text {
@@ -99,6 +99,10 @@ fn event_rows(score: Score, papers: [Paper]) -> List<List<Text>> {
   rows
 }
 
+fn has_untested_gap(variant: Variant, drawn: Regions) -> Bool {
+  variant.gaps.is_empty() and drawn.has_open_gap()
+}
+
 // Warns of drawings whose ranks don't mean what they seem to.
 fn cautions(letter: Letter) -> Text {
   var text = ""
@@ -110,7 +114,7 @@ fn cautions(letter: Letter) -> Text {
     }
 
     better_marked = letter.variants.first_where(other => other.gaps.size > variant.gaps.size)
-    if variant.gaps.is_empty() and drawn.has_open_gap() {
+    if has_untested_gap(variant, drawn) {
       text.add(
         "Note: {variant.name} could pass with its gaps filled. Mark them with + to test them.\n"
       )
@@ -170,12 +174,25 @@ pub fn section(comparison: Comparison) -> Text {
   text
 }
 
+fn font_size_line(all: [Choice], smallest_tried: Points) -> Text {
+  weakest = font.held_back_by(all, smallest_tried)
+  blame = if weakest.is_empty() { "" } else { ", held back by {weakest.join(", ")}" }
+  "The font survives to {survival_text(font.survives_to(all))}{blame}.\n"
+}
+
+fn untested_line(all: [Choice]) -> Text {
+  untested = all.filter(each => has_untested_gap(each.variant, regions.find(each.variant.ink)))
+  if untested.is_empty() { return "" }
+  "Open gaps are untested in {untested.map(choice => choice.letter).join(", ")}.\n"
+}
+
 // `all` is in the file's order.
-pub fn choices(all: [Choice]) -> Text {
+pub fn choices(all: [Choice], smallest_tried: Points) -> Text {
   var rows: List<List<Text>> = [["letter", "choice", "survives to"]]
   for choice in font.weakest_first(all) {
     rows.push([choice.letter, choice.variant.name, survival_text(choice.smallest)])
   }
 
-  "\n== Choices ==\n{unicode.format_table(rows, [])}"
+  table = unicode.format_table(rows, [])
+  "\n== Choices ==\n{table}{font_size_line(all, smallest_tried)}{untested_line(all)}"
 }

@@ -390,3 +390,185 @@ test "compare warns of the open gaps of the choices, and not of other variants" 
     expect run_command("compare open --sizes 6 --sheets 1").stdout.ends_with(expected)
   })
 }
+
+// A variant as it's written in a file, from runs of equal rows.
+fn grid_lines(heading: Str, runs: [(Size, Str)]) -> Text {
+  "letter {heading}\n" + runs.map(((count, row)) => "{row}\n".repeat(count)).join("")
+}
+
+const solid_row = "##########"
+const plain_o = grid_lines("o plain", [(3, solid_row), (4, "###....###"), (3, solid_row)])
+const open_o = grid_lines("o open", [(2, solid_row), (6, "##......##"), (2, solid_row)])
+
+fn expect_comparison(file: [u8], options: Str, expected: Str) {
+  with_tool(() => {
+    write_file("font", file)
+    expect run_command("compare font {options}") == CommandResult { stdout: expected }
+  })
+}
+
+test "compare keeps a named base that the other variants can't match" with scenarios {
+  expected = """
+    Test papers: newsprint 7 to 12
+
+    == ñ: against deep ==
+    variant  changed  stock      wins  ties  losses  was   now   verdict
+    plain         14  newsprint     0     0       6  4 pt  5 pt  hurts
+    notched        7  newsprint     0     0       6  4 pt  5 pt  hurts
+
+    == Choices ==
+    letter  choice  survives to
+    ñ       deep    4.5 pt
+    The font survives to 4.5 pt, held back by ñ.
+
+    """
+  expect_comparison(
+    sample,
+    "--letter ñ --base deep --stock newsprint --sheets 6 --seed 7",
+    expected,
+  )
+}
+
+test "four wins out of four could be luck" with scenarios {
+  expected = """
+    Test papers: book 1 to 4
+
+    == o: against plain ==
+    variant  changed  stock  wins  ties  losses  was   now     verdict
+    open          20  book      4     0       0  6 pt  3.5 pt  unclear
+
+    == Choices ==
+    letter  choice  survives to
+    o       plain   6.5 pt
+    The font survives to 6.5 pt, held back by o.
+
+    """
+  expect_comparison("em 60\n{plain_o}{open_o}", "--stock book --sheets 4", expected)
+}
+
+test "five wins help, and of equals the first with the fewest changes is chosen" with scenarios {
+  rounded =
+    grid_lines("o rounded", [(1, ".#########"), (1, solid_row), (6, "##......##"), (2, solid_row)])
+  padded =
+    grid_lines("o padded", [(2, "{solid_row}...."), (6, "##......##...."), (2, "{solid_row}....")])
+  expected = """
+    Test papers: book 1 to 5
+
+    == o: against plain ==
+    variant  changed  stock  wins  ties  losses  was   now   verdict
+    rounded       21  book      5     0       0  6 pt  4 pt  helps
+    open          20  book      5     0       0  6 pt  4 pt  helps
+    padded        20  book      5     0       0  6 pt  4 pt  helps
+
+    == Choices ==
+    letter  choice  survives to
+    o       open    4 pt
+    The font survives to 4 pt, held back by o.
+
+    """
+  expect_comparison(
+    "em 60\n{plain_o}{rounded}{open_o}{padded}",
+    "--stock book --sheets 5 --sizes 9,6,4,3",
+    expected,
+  )
+}
+
+test "a variant that hurts on one stock isn't chosen, though it helps on two" with scenarios {
+  blocks = "############........############"
+  plain = grid_lines("l plain", [(12, "##")])
+  hairline = grid_lines("l hairline", [(6, blocks), (1, "#".repeat(32)), (5, blocks)])
+  expected = """
+    Test papers: coated 1 to 6, book 1 to 6, newsprint 1 to 6
+
+    == l: against plain ==
+    variant   changed  stock      wins  ties  losses  was     now     verdict
+    hairline      272  coated        0     0       6  3 pt    5.5 pt  hurts
+    hairline      272  book          6     0       0  3.5 pt  3 pt    helps
+    hairline      272  newsprint     6     0       0  4.5 pt  3 pt    helps
+
+    == Choices ==
+    letter  choice  survives to
+    l       plain   5 pt
+    The font survives to 5 pt, held back by l.
+
+    """
+  expect_comparison("em 100\n{plain}{hairline}", "--sheets 6", expected)
+}
+
+test "only fair rivals are compared, and a font that passes every size isn't held back"
+    with scenarios {
+  drawings: List<Text> = [
+    "em 20\n{plain_o}",
+    grid_lines("o solid", [(10, solid_row)]),
+    grid_lines("o twin", [
+      (3, "{solid_row}.."),
+      (4, "###....###.."),
+      (3, "{solid_row}.."),
+      (1, "............"),
+    ]),
+    grid_lines("o marked", [
+      (3, solid_row),
+      (1, "###....###"),
+      (1, "###.+..###"),
+      (2, "###....###"),
+      (3, solid_row),
+    ]),
+    "em 21\n" + grid_lines("o smaller", [(10, solid_row)]),
+    "em 10\n" + grid_lines("n plain", [(2, "######"), (3, "##..##")]),
+  ]
+  expected = """
+    Test papers: coated 1 to 5
+
+    == o: against plain ==
+    solid is not compared: different counts.
+    marked is not compared: different marks.
+    smaller is not compared: different em.
+    variant  changed  stock   wins  ties  losses  was   now   verdict
+    twin           0  coated     0     5       0  6 pt  6 pt  both pass
+
+    == Choices ==
+    letter  choice  survives to
+    o       plain   6 pt
+    n       plain   6 pt
+    The font survives to 6 pt.
+    Open gaps are untested in n.
+
+    """
+  expect_comparison(drawings.join(""), "--stock coated --sheets 5 --sizes 9,6", expected)
+}
+
+test "letters that survive no size come first, and hold the font back" with scenarios {
+  pinhole: List<(Size, Str)> = [(4, "#########"), (1, "####.####"), (4, "#########")]
+  drawings: List<Text> = [
+    "em 20\n" + grid_lines("l plain", [(10, "###")]),
+    "em 200\n" + grid_lines("o plain", pinhole),
+    grid_lines("b plain", pinhole),
+    "em 201\n" + grid_lines("b smaller", pinhole),
+  ]
+  expected = """
+    Test papers: coated 1, book 1, newsprint 1
+
+    == b: against plain ==
+    smaller is not compared: different em.
+
+    == Choices ==
+    letter  choice  survives to
+    o       plain   no size
+    b       plain   no size
+    l       plain   4 pt
+    The font survives to no size, held back by o, b.
+
+    """
+  expect_comparison(
+    drawings.join(""),
+    "--letter b --letter l --letter o --letter b --sheets 1 --sizes 6,4",
+    expected,
+  )
+}
+
+test "even a letter with one variant has to have the named base" with scenarios {
+  with_tool(() => {
+    write_file("font", "em 60\n{plain_o}{open_o}em 60\n{grid_lines("l only", [(10, "###")])}")
+    expect run_command("compare font --base plain") == refused("l has no variant plain")
+  })
+}

@@ -18,17 +18,32 @@ pub data Comparison {
   challengers: List<Challenger>,
 }
 
-fn pairs_on(stock: Stock, base: Score, score: Score, papers: [Paper]) -> List<Pair> {
-  var pairs = List<Pair>()
-  for position, paper in papers {
-    if paper.stock != stock { continue }
-    pairs.push(Pair { base: base.smallest_on(position), variant: score.smallest_on(position) })
+fn positions_of(stock: Stock, papers: [Paper]) -> List<Size> {
+  claim every at: Size {
+    result.has(at) == (at < papers.size and papers[at].stock == stock)
   }
 
-  pairs
+  List.filled_by(papers.size, at => Size(at)).filter(at => papers[at].stock == stock)
+}
+
+fn pairs_on(stock: Stock, base: Score, score: Score, papers: [Paper]) -> List<Pair> {
+  claim result.size == positions_of(stock, papers).size
+  claim every i, at in positions_of(stock, papers) {
+    result[i].base == base.smallest_on(at) and result[i].variant == score.smallest_on(at)
+  }
+
+  positions_of(stock, papers)
+    .map(at => Pair { base: base.smallest_on(at), variant: score.smallest_on(at) })
 }
 
 fn Challenger.new(base: Score, take score: Score, sizes: Sizes, papers: [Paper]) -> Challenger {
+  // No stock is overlooked, since the variant could hurt there.
+  claim every paper in papers {
+    result.tallies.has(
+      Tally(paper.stock, pairs_on(paper.stock, base, score, papers), sizes.smallest())
+    )
+  }
+
   stocks = Stock.all.filter(stock => papers.any(paper => paper.stock == stock))
   Challenger {
     changed: likeness.changed_cells(base.variant.ink, score.variant.ink),
@@ -40,7 +55,47 @@ fn Challenger.new(base: Score, take score: Score, sizes: Sizes, papers: [Paper])
   }
 }
 
+pub proof fn swapping_mirrors_the_tally(
+  stock: Stock,
+  a: Score,
+  b: Score,
+  sizes: Sizes,
+  papers: [Paper],
+) {
+  claim if pairs_on(stock, a, b, papers) returns forward
+      and pairs_on(stock, b, a, papers) returns backward {
+    tallies.mirrors(
+      Tally(stock, forward, sizes.smallest()),
+      Tally(stock, backward, sizes.smallest()),
+    )
+  }
+
+  if pairs_on(stock, a, b, papers) returns forward
+      and pairs_on(stock, b, a, papers) returns backward {
+    tallies.swapped_pairs_mirror(stock, forward, backward, sizes.smallest())
+  }
+}
+
+pub proof fn equal_prints_tie(stock: Stock, a: Score, b: Score, papers: [Paper]) {
+  require a.trials == b.trials
+  claim every pair in pairs_on(stock, a, b, papers) { pair.base == pair.variant }
+}
+
 pub fn compare(letter: Letter, base: Variant, sizes: Sizes, papers: [Paper]) -> Comparison {
+  claim result.base == trials.score_variant(base, sizes.largest_first, papers)
+  claim every each in result.challengers {
+    letter.variants.has(each.score.variant)
+      and likeness.difference(base, each.score.variant) is none
+      and each.score == trials.score_variant(each.score.variant, sizes.largest_first, papers)
+      and each == Challenger(result.base, each.score, sizes, papers)
+  }
+
+  claim every variant in letter.variants {
+    if variant.name != base.name and likeness.difference(base, variant) is none {
+      any each in result.challengers { each.score.variant == variant }
+    }
+  }
+
   base_score = trials.score_variant(base, sizes.largest_first, papers)
   var left_out = List<(Text, Difference)>(), challengers = List<Challenger>()
   for variant in letter.variants {
@@ -61,8 +116,28 @@ fn Challenger.qualifies(self) -> Bool {
     and not @tallies.any(tally => tally.verdict == :hurts)
 }
 
+spec fn only_helps(challenger: Challenger) -> Bool {
+  (any tally in challenger.tallies { tally.verdict == :helps })
+    and every tally in challenger.tallies { tally.verdict != :hurts }
+}
+
+spec fn outdoes(a: Challenger, b: Challenger) -> Bool {
+  a.sizes_survived > b.sizes_survived
+    or (a.sizes_survived == b.sizes_survived and a.changed < b.changed)
+}
+
 // Returns the score of the variant to use, which is the base if no other qualifies.
 pub fn Comparison.choice(self) -> Score {
+  claim if any each in @challengers { only_helps(each) } {
+    any best in @challengers {
+      result == best.score and only_helps(best) and every rival in @challengers {
+        if only_helps(rival) { not outdoes(rival, best) }
+      }
+    }
+  } else {
+    result == @base
+  }
+
   qualified = @challengers.filter(each => each.qualifies())
   best = qualified.min_by(each => (-each.sizes_survived, each.changed)) else return @base
   best.score

@@ -1,5 +1,6 @@
 // Sums up the whole font, from the variant that was chosen for each letter.
 import ./letters { Variant }
+import ./paper { Paper }
 import ./press { Points }
 import ./trials { Score }
 
@@ -12,13 +13,43 @@ pub fn Choice.new(letter: Str, score: Score) -> Choice {
 
 // Equals stay in the order that they're given.
 pub fn weakest_first(choices: [Choice]) -> List<Choice> {
+  claim is_permutation(result, choices)
+  claim every later in 0..result.size {
+    every earlier in 0..later {
+      not trials.is_better(result[earlier].smallest, result[later].smallest)
+    }
+  }
+
   choices.sorted_by(choice => if choice.smallest is some(size) { (1, -size.units) } else { (0, 0) })
 }
 
 // Returns the size that every choice survives to.
 pub fn survives_to(choices: [Choice]) -> Points? {
+  claim if result is some(size) {
+    every choice in choices { choice.smallest is some(own) and own <= size }
+  }
+
+  claim if choices.size > 0 {
+    any choice in choices { choice.smallest == result }
+  }
+
   if choices.any(choice => choice.smallest is none) { return none }
   choices.filter_map(choice => choice.smallest).max()
+}
+
+// No choice fails on any paper at the font's size, or at a larger one.
+pub proof fn every_choice_passes(
+  choices: [Choice],
+  choice: Choice,
+  sizes: [Points],
+  at: Size,
+  papers: [Paper],
+) {
+  require choices.has(choice), at < sizes.size
+  require choice.smallest == trials.score_variant(choice.variant, sizes, papers).smallest
+  claim if survives_to(choices) is some(promised) and sizes[at] >= promised {
+    trials.run(choice.variant, sizes[at], papers).passes()
+  }
 }
 
 // Returns the letters at the weakest size, unless every choice passes every size.

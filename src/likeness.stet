@@ -7,10 +7,23 @@ import ./regions
 // A reason that two drawings would face different tests.
 pub type Difference = em | counts | marks
 
-fn marked_cells(variant: Variant) -> Set<Cell> { Set.of(variant.gaps.flat_map(gap => copy gap)) }
+spec fn is_marked(variant: Variant, cell: Cell) -> Bool {
+  any gap in variant.gaps { gap.has(cell) }
+}
+
+fn marked_cells(variant: Variant) -> Set<Cell> {
+  claim every cell: Cell { result.has(cell) == is_marked(variant, cell) }
+
+  Set.of(variant.gaps.flat_map(gap => copy gap))
+}
 
 // Returns the first reason, or none if it's fair to compare them.
 pub fn difference(a: Variant, b: Variant) -> Difference? {
+  claim (result is none)
+    == (a.em == b.em
+      and regions.find(a.ink).counts() == regions.find(b.ink).counts()
+      and every cell: Cell { is_marked(a, cell) == is_marked(b, cell) })
+
   if a.em != b.em { return :em }
   if regions.find(a.ink).counts() != regions.find(b.ink).counts() { return :counts }
   if marked_cells(a) != marked_cells(b) { return :marks }

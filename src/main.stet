@@ -154,6 +154,14 @@ fn CompareOptions.base_of(self, letter: Letter) -> Variant {
 }
 
 fn compare(file: cli.File, survey: Survey, options: CompareOptions, papers: [Paper]) {
+  claim before comparisons.compare(_, _, sizes, _) { sizes == survey.sizes }
+  claim before report.choices(listed, _) {
+    every choice in listed {
+      choice.smallest
+        == trials.score_variant(choice.variant, survey.sizes.largest_first, papers).smallest
+    }
+  }
+
   all = read_letters(file)
   names = Set.of(survey.chosen_letters(all).map(letter => letter.name))
   chosen = all.filter(letter => names.has(letter.name))
@@ -174,6 +182,7 @@ fn compare(file: cli.File, survey: Survey, options: CompareOptions, papers: [Pap
 fn run(options: Options) {
   // Every command tests on all the papers that were asked for.
   claim before trials.score(_, _, papers) { papers == options.papers() }
+  claim before comparisons.compare(_, _, _, papers) { papers == options.papers() }
   claim before views.printed_shapes(_, _, papers) { papers == options.papers() }
   claim before views.soaking(_, _, _, papers) { papers == options.papers() }
 

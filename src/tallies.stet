@@ -36,8 +36,26 @@ fn median_size(survived: [Points?]) -> Points? {
   survived.filter_map(size => size).sorted().get(survived.size.ceil_div(2) - 1)
 }
 
+spec fn leads_clearly(ahead: Int, behind: Int) -> Bool {
+  ahead > behind and (ahead - behind) * (ahead - behind) > 4 * (ahead + behind)
+}
+
 // `smallest_tried` is the last of the print sizes, so whatever survives to it passes them all.
 pub fn Tally.new(stock: Stock, sheets: [Pair], smallest_tried: Points) -> Tally {
+  claim result.stock == stock
+  claim result.wins == sheets.count(sheet => is_better(sheet.variant, sheet.base))
+  claim result.losses == sheets.count(sheet => is_better(sheet.base, sheet.variant))
+  claim result.ties == sheets.count(sheet => sheet.base == sheet.variant)
+  claim (result.verdict == :helps) == leads_clearly(result.wins, result.losses)
+  claim (result.verdict == :hurts) == leads_clearly(result.losses, result.wins)
+  claim (result.verdict == :both_pass) == every sheet in sheets {
+    sheet.base == smallest_tried and sheet.variant == smallest_tried
+  }
+
+  // A few lucky sheets never decide a verdict.
+  claim if result.verdict == :helps { result.wins >= result.losses + 5 }
+  claim if result.verdict == :hurts { result.losses >= result.wins + 5 }
+
   wins = sheets.count(sheet => is_better(sheet.variant, sheet.base))
   losses = sheets.count(sheet => is_better(sheet.base, sheet.variant))
   verdict: Verdict = if is_clear_lead(wins, losses) {
@@ -57,4 +75,23 @@ pub fn Tally.new(stock: Stock, sheets: [Pair], smallest_tried: Points) -> Tally 
     now: median_size(sheets.map(sheet => sheet.variant)),
     verdict,
   }
+}
+
+pub spec fn mirrors(a: Tally, b: Tally) -> Bool {
+  a.stock == b.stock
+    and a.wins == b.losses
+    and a.losses == b.wins
+    and a.ties == b.ties
+    and (a.verdict == :helps) == (b.verdict == :hurts)
+    and (a.verdict == :hurts) == (b.verdict == :helps)
+}
+
+pub proof fn swapped_pairs_mirror(
+  stock: Stock,
+  sheets: [Pair],
+  swapped: [Pair],
+  smallest_tried: Points,
+) {
+  require swapped == sheets.map(sheet => Pair { base: sheet.variant, variant: sheet.base })
+  claim mirrors(Tally(stock, sheets, smallest_tried), Tally(stock, swapped, smallest_tried))
 }

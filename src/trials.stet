@@ -93,6 +93,8 @@ spec fn survives_smaller(a: Score, b: Score) -> Bool {
 
 // Compares two sizes that were survived, where none is the worst.
 pub fn is_better(survived: Points?, other: Points?) -> Bool {
+  claim result == (survived is some(a) and (other is none or (other is some(b) and a < b)))
+
   size = survived else return false
   other_size = other else return true
   size < other_size
@@ -100,13 +102,58 @@ pub fn is_better(survived: Points?, other: Points?) -> Bool {
 
 fn Score.beats(self, other: Score) -> Bool { is_better(@smallest, other.smallest) }
 
-// Returns the size that the variant survives to on the paper at this position alone.
-pub fn Score.smallest_on(self, paper: Size) -> Points? {
-  smallest_safe_size(@trials.map(trial => Trial {
+fn Score.trials_on(self, paper: Size) -> List<Trial> {
+  claim result.size == @trials.size
+  claim every i, trial in @trials {
+    result[i].size == trial.size
+      and result[i].drawn == trial.drawn
+      and result[i].outcomes.size == 1
+      and result[i].outcomes[0] == trial.outcomes[paper]
+  }
+
+  @trials.map(trial => Trial {
     size: trial.size,
     drawn: trial.drawn,
     outcomes: [trial.outcomes[paper]],
-  }))
+  })
+}
+
+// Returns the size that the variant survives to on the paper at this position alone.
+pub fn Score.smallest_on(self, paper: Size) -> Points? {
+  claim is_smallest_survived(result, @trials_on(paper))
+
+  smallest_safe_size(@trials_on(paper))
+}
+
+// Going sheet by sheet gives just what ranking on that paper alone would.
+pub proof fn one_sheet_agrees_with_rank(
+  variant: Variant,
+  sizes: [Points],
+  papers: [Paper],
+  at: Size,
+  together: Score,
+  alone: Score,
+) {
+  require at < papers.size
+  require together == score_variant(variant, sizes, papers)
+  require alone == score_variant(variant, sizes, [papers[at]])
+  claim if together.smallest_on(at) returns size { size == alone.smallest }
+
+  prove every i in 0..sizes.size {
+    together.trials[i].outcomes[at] == alone.trials[i].outcomes[0]
+  }
+
+  if together.trials_on(at) returns cut {
+    prove every i in 0..sizes.size { cut[i].outcomes == alone.trials[i].outcomes }
+    prove cut == alone.trials
+    prove is_smallest_survived(alone.smallest, cut)
+    prove is_smallest_survived(smallest_safe_size(cut), cut)
+    prove smallest_safe_size(cut) == alone.smallest
+    if together.smallest_on(at) returns size {
+      prove is_smallest_survived(size, cut)
+      prove size == alone.smallest
+    }
+  }
 }
 
 // Counts the sizes that the variant survives on the paper at this position.

@@ -139,21 +139,7 @@ pub proof fn one_sheet_agrees_with_rank(
   require alone == score_variant(variant, sizes, [papers[at]])
   claim if together.smallest_on(at) returns size { size == alone.smallest }
 
-  prove every i in 0..sizes.size {
-    together.trials[i].outcomes[at] == alone.trials[i].outcomes[0]
-  }
-
-  if together.trials_on(at) returns cut {
-    prove every i in 0..sizes.size { cut[i].outcomes == alone.trials[i].outcomes }
-    prove cut == alone.trials
-    prove is_smallest_survived(alone.smallest, cut)
-    prove is_smallest_survived(smallest_safe_size(cut), cut)
-    prove smallest_safe_size(cut) == alone.smallest
-    if together.smallest_on(at) returns size {
-      prove is_smallest_survived(size, cut)
-      prove size == alone.smallest
-    }
-  }
+  if together.trials_on(at) returns cut { prove cut == alone.trials }
 }
 
 // Counts the sizes that the variant survives on the paper at this position.

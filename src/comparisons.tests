@@ -1,3 +1,5 @@
+import random
+import ./grid
 import ./pictures { variant }
 import ./tallies { Verdict }
 
@@ -34,4 +36,19 @@ test "the choice survives the most sizes, then changes the fewest cells, then co
   expect chosen_from([first, second]) == "first"
   expect chosen_from([first, second, challenger("subtle", [:helps], 10, 4)]) == "subtle"
   expect chosen_from([first, challenger("strong", [:helps], 11, 50), second]) == "strong"
+}
+
+test "a drawing ties with its twin on every sheet, however much white follows it" (seed: u32) {
+  var rng = random.new(Int(seed))
+  (width, height) = (rng.between(3, 8), rng.between(3, 8))
+  ink = grid.filled_by(width, height, cell => cell.x == 0 or rng.below(4) > 0)
+  padded =
+    grid.filled_by(width + rng.below(20), height + rng.below(20), cell => grid.is_ink(ink, cell))
+  base = Variant { name: "base", em: rng.between(8, 40), ink, gaps: [] }
+  letter = Letter { name: "x", variants: [Variant { ..base, name: "twin", ink: padded }, base] }
+  papers = Stock.all.map(stock => Paper { stock, seed: Int(seed) })
+  comparison = compare(letter, base, Sizes.read("5,3") else panic("they're sizes"), papers)
+  [twin] = comparison.challengers else panic("the twin is compared")
+  expect twin.changed == 0 and twin.tallies.map(tally => tally.ties) == [1, 1, 1]
+  expect comparison.choice().variant.name == "base"
 }

@@ -64,6 +64,7 @@ pub fn first_events(trials: [Trial], drawing: Bitmap) -> List<Event> {
 
     for paper, outcome in trial.outcomes {
       invariant every event in events { event.trial <= position }
+
       // Events are only added, so the faults on earlier papers stay reported.
       invariant every done in 0..paper {
         reports_by(events, trial.outcomes[done].faults, position, drawing)

@@ -7,6 +7,7 @@ survive, so you can see whether an ink trap earns its place.
     stet build -o tmp/inkspread
     tmp/inkspread rank examples/letters.txt                  # test and rank every letter
     tmp/inkspread rank examples/letters.txt --letter m --sizes 5,4.75,4.5,4.25 --sheets 10
+    tmp/inkspread compare examples/letters.txt               # does each trap help, and on which stock?
     tmp/inkspread show examples/letters.txt ñ 5              # the variants side by side at 5 pt
     tmp/inkspread soak examples/letters.txt e plain 4        # the ink spreading and drying
     tmp/inkspread count examples/letters.txt                 # pieces and holes, as drawn
@@ -42,8 +43,8 @@ the grids, so that the variants meet the same fibers and face the same test.
 ## How a variant is judged
 
 - **Paper.** There are three stocks: `coated`, `book` and `newsprint`. Each is tested with three
-  seeds, unless you give `--stock`, `--sheets` or `--seed`. To look at the paper that a report calls
-  "newsprint 2", add `--stock newsprint --seed 2 --sheets 1`.
+  seeds, or twenty in `compare`, unless you give `--stock`, `--sheets` or `--seed`. To look at the
+  paper that a report calls "newsprint 2", add `--stock newsprint --seed 2 --sheets 1`.
 - **Ink.** The paper is divided into cells of about 0.02 mm. In each of 64 steps, wet ink seeps
   between cells, fastest along fibers, and some of it dries. A cell looks black if it and its
   surroundings hold a quarter of a full film. Each dot in a picture is one cell.
@@ -55,8 +56,44 @@ the grids, so that the variants meet the same fibers and face the same test.
   rank, and finer `--sizes` may tell them apart.
 
 The stocks aren't measured from real paper, so trust the order of the variants more than the sizes.
-A lead of a single size can be the luck of the fibers, so check it with more `--sheets` or another
-`--seed`.
+A lead of a single size can be the luck of the fibers, so check it with `compare`.
+
+## Whether a trap really helps
+
+One bad sheet can decide a rank, so `compare` goes sheet by sheet. It sets each variant against a
+base, which is the letter's first variant, or the one that `--base NAME` names. It takes `--letter`
+and `--sizes` as `rank` does. This is the sample m, with `--sizes 6,5.5,5,4.5,4,3.5`:
+
+    variant  changed  stock      wins  ties  losses  was     now     verdict
+    notched       12  coated        0    20       0  3.5 pt  3.5 pt  both pass
+    notched       12  book         10    10       0  4 pt    3.5 pt  helps
+    notched       12  newsprint    17     3       0  5.5 pt  4.5 pt  helps
+
+A variant wins a sheet if it survives smaller than the base on that sheet alone, and loses if the
+base survives smaller. "No size" is worst. `changed` counts the cells that are ink in just one of
+the two drawings. `was` and `now` are the smallest sizes that the base and the variant survive on at
+least half of the sheets, so they're typical sizes and not safe ones.
+
+| Verdict | Meaning |
+|-|-|
+| `helps` | Wins lead by more than luck is likely to give: (wins − losses)² > 4 × (wins + losses). So 5 to 0 helps, and 4 to 0 doesn't. |
+| `hurts` | Losses lead, by the same rule. |
+| `both pass` | Both pass every size on every sheet of this stock. Smaller `--sizes` may tell them apart. |
+| `unclear` | Neither leads by enough. More `--sheets` or finer `--sizes` may settle it. |
+
+A variant isn't compared if its `em`, its counts of pieces and holes, or its marked cells differ from
+the base's, since it would face a different test. **Shifting an unmarked letter in its grid can
+change a verdict.** It then meets other fibers, and with no marks to differ, it's still compared. So
+keep each letter at the same place in all its grids.
+
+**The choice** for a letter is made among the variants that help on some stock and hurt on none. It's
+the one that survives the most sizes, added up over all the papers, where a size below a failure
+doesn't count. Of equals, it's the one with the fewest changed cells, and then the first in the file.
+If none qualifies, the base is kept.
+
+The report ends with each letter's choice, and the size that `rank` gives it on the same papers. The
+font survives to the weakest of those sizes, and the letters that hold it back are named. So are
+those whose choice has an open gap and no marks, since it could pass with that gap filled.
 
 ## What's proved
 
@@ -84,6 +121,19 @@ These hold for every input, in any run that doesn't panic.
   size where it's found, and the same damage in another place is picked separately. New holes count
   as one only if they're in the same gap. Telling the gaps apart is only tested, and so is naming the
   damage and its place.
+- **Verdicts.** A drawing's size on a sheet is the one that ranking on that sheet alone gives. Wins,
+  ties and losses count those sizes, and the verdict follows the table above. Swapping the base and
+  a variant swaps wins with losses and `helps` with `hurts`. Drawings whose prints fare alike tie on
+  every sheet. That equal drawings do fare alike is only tested, and so are `changed`, `was` and
+  `now`.
+- **The choice.** A variant is compared just when its em, counts and marked cells are the base's. The
+  base is replaced just when a compared variant helps on some stock and hurts on none, and then by
+  such a variant. Which reason is given for leaving one out is only tested. So are adding up the
+  sizes survived, and taking the first of equals.
+- **The font.** Each choice that's listed has the size that ranking gives it, and the weakest come
+  first. The font's size is one of those, and no listed choice fails on any test paper there, or at a
+  larger size. That every requested letter is listed is only tested, and so is naming the letters
+  that hold the font back.
 
 Everything else is only tested: reading the file, the fibers, the notes on untested gaps, and
 turning the results into tables, messages and pictures. For the fibers, it's proved that papers, and

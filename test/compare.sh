@@ -31,3 +31,7 @@ e       plain   5.5 pt
 m       deep    5 pt
 The font survives to 5.5 pt, held back by e.
 END
+
+# README.md shows the start of the table for m.
+grep -A 3 '^    variant  changed' "$project/README.md" | cut -c 5- > table
+grep -m 1 -A 3 '^variant  changed' out | diff table -

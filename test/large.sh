@@ -18,3 +18,8 @@ awk 'BEGIN {
 "$PROGRAM" rank letters --sizes 144,12,0.5 --stock newsprint --sheets 1 --no-pictures > out
 grep -q '1  ring     12 pt  *ok  *ok  *0/1$' out
 grep -q '0.5 pt  a hole closes' out
+
+sed 's/^letter o ring$/letter o twin/' letters | cat letters - > twins
+"$PROGRAM" compare twins --sizes 144,12,0.5 --stock newsprint --sheets 1 > out
+grep -q '^twin  *0  newsprint  *0  *1  *0  12 pt  12 pt  unclear$' out
+grep -q '^The font survives to 12 pt, held back by o.$' out

@@ -38,6 +38,7 @@ grep -m 1 -A 3 '^rank  variant' out | diff table -
 if [ -w /dev/full ]; then
   expect_exit 3 sh -c '"$PROGRAM" rank letters > /dev/full'
   expect_text err 'the output is incomplete'
+  expect_exit 3 sh -c '"$PROGRAM" compare letters > /dev/full'
 fi
 
 expect_exit 2 "$PROGRAM" count missing

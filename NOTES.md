@@ -1,9 +1,10 @@
 # Notes
 
 ## Open questions
-- **Should `compare` choose a variant whose worst sheet is worse than the base's?** It can, as the
-  rule for the choice is written. A variant may help on most sheets and fail early on one, and then
-  the font is said to survive to a larger size than it would with the base. That size is still true.
+- **Should `--prefer` take a variant that hurts on some stock, or isn't compared?** It doesn't. The
+  ticket says that a letter with a variant of that name takes it, but it doesn't lift rule 8. So such
+  a letter gets its usual choice, and is named among those where the style isn't used. If every
+  letter has the variant, `--base NAME --prefer NAME` shows the font in that style regardless.
 
 ## Rules that must always hold
 1. No ink appears or vanishes: wet and dried ink total the amount applied, after every step.
@@ -15,9 +16,12 @@
 6. The test is fair and repeatable: a seed gives the same fibers to every variant, in every run.
 7. Swapping the base and a variant swaps wins with losses, and `helps` with `hurts`. Equal drawings
    tie on every sheet.
-8. A variant that hurts on any stock, or isn't compared, never replaces the base.
+8. A variant that hurts on any stock, or isn't compared, never replaces the base, even if it's
+   preferred.
 9. The font is never said to survive to a size if any choice fails on any test paper there, or at a
    larger size.
+10. `--prefer` changes nothing above `== Choices ==`, and a report without it shows no trace of it.
+11. The size beside each choice is the one that `rank` gives that very variant on the same papers.
 
 ## Other rules
 - A letter may be at most 144 pt wide or tall as printed, since memory grows with its area. A larger
@@ -41,6 +45,9 @@
 - `compare` takes each letter once, in the file's order, however `--letter` lists them. It refuses
   all that `rank` does, even a variant that's too large and wouldn't be compared, and a `--base` that
   any requested letter lacks.
+- `--prefer NAME` makes NAME a letter's choice if it's the base, or is compared and hurts on no stock.
+  Any other letter gets its usual choice, and is named right after the font's size, in the file's
+  order. NAME is refused only if no requested letter has such a variant, and not if none can take it.
 - A variant that differs from the base in several ways is left out for the first of `em`, `counts`
   and `marks`. For marks and changed cells, grids align at the top left and are white beyond their
   edges.

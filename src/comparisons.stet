@@ -111,9 +111,10 @@ pub fn compare(letter: Letter, base: Variant, sizes: Sizes, papers: [Paper]) -> 
   Comparison { letter: letter.name, base: base_score, left_out, challengers }
 }
 
+fn Challenger.hurts(self) -> Bool { @tallies.any(tally => tally.verdict == :hurts) }
+
 fn Challenger.qualifies(self) -> Bool {
-  @tallies.any(tally => tally.verdict == :helps)
-    and not @tallies.any(tally => tally.verdict == :hurts)
+  @tallies.any(tally => tally.verdict == :helps) and not @hurts()
 }
 
 spec fn only_helps(challenger: Challenger) -> Bool {
@@ -126,8 +127,9 @@ spec fn outdoes(a: Challenger, b: Challenger) -> Bool {
     or (a.sizes_survived == b.sizes_survived and a.changed < b.changed)
 }
 
-// Returns the score of the variant to use, which is the base if no other qualifies.
-pub fn Comparison.choice(self) -> Score {
+// Returns the score of the variant that the verdicts favor, which is the base if no other
+// qualifies.
+fn Comparison.usual_choice(self) -> Score {
   claim if any each in @challengers { only_helps(each) } {
     any best in @challengers {
       result == best.score and only_helps(best) and every rival in @challengers {
@@ -141,4 +143,13 @@ pub fn Comparison.choice(self) -> Score {
   qualified = @challengers.filter(each => each.qualifies())
   best = qualified.min_by(each => (-each.sizes_survived, each.changed)) else return @base
   best.score
+}
+
+// Returns the score of the variant to use. A preferred variant needn't help, but like any other, it
+// can't replace the base if it hurts or wasn't compared.
+pub fn Comparison.choice(self, preferred: Text? = none) -> Score {
+  name = preferred else return @usual_choice()
+  if name == @base.variant.name { return @base }
+  named = @challengers.first_where(each => each.score.variant.name == name and not each.hurts())
+  named?.score else @usual_choice()
 }

@@ -14,13 +14,9 @@ fn challenger(name: Str, verdicts: [Verdict], sizes_survived: Int, changed: Int)
   Challenger { score: score_named(name), changed, tallies, sizes_survived }
 }
 
-fn chosen_from(challengers: List<Challenger>) -> Text {
-  Comparison {
-    letter: "x",
-    base: score_named("base"),
-    left_out: [],
-    challengers,
-  }.choice().variant.name
+fn chosen_from(challengers: List<Challenger>, preferred: Text? = none) -> Text {
+  comparison = Comparison { letter: "x", base: score_named("base"), left_out: [], challengers }
+  comparison.choice(preferred).variant.name
 }
 
 test "the base is kept unless a variant helps on some stock and hurts on none" {
@@ -36,6 +32,18 @@ test "the choice survives the most sizes, then changes the fewest cells, then co
   expect chosen_from([first, second]) == "first"
   expect chosen_from([first, second, challenger("subtle", [:helps], 10, 4)]) == "subtle"
   expect chosen_from([first, challenger("strong", [:helps], 11, 50), second]) == "strong"
+}
+
+test "a preferred variant needn't help or be the best, but it mustn't hurt" {
+  challengers: List<Challenger> = [
+    challenger("mixed", [:helps, :helps, :hurts], 99, 1),
+    challenger("best", [:helps], 50, 1),
+    challenger("weaker", [:helps], 10, 1),
+    challenger("idle", [:both_pass, :unclear], 1, 1),
+  ]
+  for name in ["base", "best", "weaker", "idle"] { expect chosen_from(challengers, name) == name }
+  for name in ["mixed", "absent", "Idle"] { expect chosen_from(challengers, name) == "best" }
+  expect chosen_from(challengers[..1], "mixed") == "base"
 }
 
 test "a drawing ties with its twin on every sheet, however much white follows it" (seed: u32) {

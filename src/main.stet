@@ -42,6 +42,8 @@ data RankOptions {
 
 data CompareOptions {
   base: Text?,  // the variant to compare the others with (each letter's first by default)
+  // choose this variant for each letter that has it, unless it hurts or isn't compared
+  prefer: Text?,
 }
 
 type Sheets = u16 where it >= 1, "has to be at least 1"
@@ -51,7 +53,7 @@ Options is cli.Cli {
 }
 
 Survey is cli.Cli { letters as "--letter NAME", sizes as "--sizes LIST" }
-CompareOptions is cli.Cli { base as "--base NAME" }
+CompareOptions is cli.Cli { base as "--base NAME", prefer as "--prefer NAME" }
 
 // Something that the user has to put right before the command can run.
 type Refusal { message: Text }
@@ -153,6 +155,17 @@ fn CompareOptions.base_of(self, letter: Letter) -> Variant {
   if @base is some(name) { find_variant(letter, name) } else { letter.variants[0] }
 }
 
+// Returns the preferred name as the letters spell it. If none of them has it, it was mistyped.
+fn CompareOptions.preferred_among(self, requested: [Letter]) -> Text? {
+  name = try @prefer
+  wanted = letters.normal_name(name)
+  if not requested.any(letter => letter.variants.any(variant => variant.name == wanted)) {
+    fail Refusal { message: "no requested letter has a variant {name}" }
+  }
+
+  wanted
+}
+
 fn compare(file: cli.File, survey: Survey, options: CompareOptions, papers: [Paper]) {
   claim before comparisons.compare(_, _, sizes, _) { sizes == survey.sizes }
   claim before report.choices(listed, _) {
@@ -166,14 +179,15 @@ fn compare(file: cli.File, survey: Survey, options: CompareOptions, papers: [Pap
   names = Set.of(survey.chosen_letters(all).map(letter => letter.name))
   chosen = all.filter(letter => names.has(letter.name))
 
-  // A missing base is refused before anything is printed.
+  // A missing base or a mistyped preference is refused before anything is printed.
   bases = chosen.map(letter => options.base_of(letter))
+  preferred = options.preferred_among(chosen)
   io.write_stdout(report.paper_list(papers))
   var choices = List<Choice>()
   for index, letter in chosen {
     comparison = comparisons.compare(letter, bases[index], survey.sizes, papers)
     if letter.variants.size > 1 { io.write_stdout(report.section(comparison)) }
-    choices.push(Choice(letter.name, comparison.choice()))
+    choices.push(Choice(letter.name, comparison.choice(preferred)))
   }
 
   io.write_stdout(report.choices(choices, survey.sizes.smallest()))

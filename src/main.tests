@@ -574,6 +574,50 @@ test "even a letter with one variant has to have the named base" with scenarios 
   })
 }
 
+fn square(heading: Str) -> Text { grid_lines(heading, [(4, "####")]) }
+fn chipped(heading: Str) -> Text { grid_lines(heading, [(3, "####"), (1, "###.")]) }
+const small_o = grid_lines("o plain", [(2, "######"), (2, "##..##"), (2, "######")])
+
+test "a preferred name matches in either spelling, and may be a letter's only variant"
+    with scenarios {
+  drawings: List<Text> = [square("i plain"), chipped("i pequeña"), square("l pequeña"), small_o]
+  expected = """
+    Test papers: coated 1 to 2, book 1 to 2, newsprint 1 to 2
+
+    == i: against plain ==
+    variant  changed  stock      wins  ties  losses  was    now    verdict
+    pequeña        1  coated        0     2       0  10 pt  10 pt  both pass
+    pequeña        1  book          0     2       0  10 pt  10 pt  both pass
+    pequeña        1  newsprint     0     2       0  10 pt  10 pt  both pass
+
+    == Choices ==
+    letter  choice   survives to
+    i       pequeña  10 pt
+    l       pequeña  10 pt
+    The font survives to 10 pt.
+
+    """
+  expect_comparison(
+    "em 10\n{drawings.join("")}",
+    "--letter l --letter i --sheets 2 --sizes 12,10 --prefer pequen\u{303}a",
+    expected,
+  )
+}
+
+test "a preferred name that no requested letter has is refused, by compare alone" with scenarios {
+  with_tool(() => {
+    write_file("font", "em 10\n{square("i plain")}{chipped("i notched")}{small_o}")
+    expect run_command("compare font --letter o --prefer notched")
+      == refused("no requested letter has a variant notched")
+    expect run_command("compare font --prefer Notched")
+      == refused("no requested letter has a variant Notched")
+    expect run_command("compare font --base notched --prefer plain")
+      == refused("o has no variant notched")
+    expect run_command("rank font --prefer notched").exit_code == 2
+    expect run_command("compare --help").stdout.contains("--prefer NAME")
+  })
+}
+
 // The plain version of compare below works from what rank prints, and counts the sizes survived.
 const model_sizes = ["4", "3", "2", "1.5"]
 const model_sheets = 6

@@ -168,7 +168,7 @@ fn CompareOptions.preferred_among(self, requested: [Letter]) -> Text? {
 
 fn compare(file: cli.File, survey: Survey, options: CompareOptions, papers: [Paper]) {
   claim before comparisons.compare(_, _, sizes, _) { sizes == survey.sizes }
-  claim before report.choices(listed, _) {
+  claim before report.choices(listed, _, _) {
     every choice in listed {
       choice.smallest
         == trials.score_variant(choice.variant, survey.sizes.largest_first, papers).smallest
@@ -190,7 +190,7 @@ fn compare(file: cli.File, survey: Survey, options: CompareOptions, papers: [Pap
     choices.push(Choice(letter.name, comparison.choice(preferred)))
   }
 
-  io.write_stdout(report.choices(choices, survey.sizes.smallest()))
+  io.write_stdout(report.choices(choices, survey.sizes.smallest(), preferred))
 }
 
 fn run(options: Options) {

@@ -618,6 +618,66 @@ test "a preferred name that no requested letter has is refused, by compare alone
   })
 }
 
+test "the letters that lack the style are named, and open gaps follow the choices" with scenarios {
+  notched = grid_lines("n notched", [(2, "####"), (2, "#..#")])
+  expected = """
+    Test papers: coated 1 to 5
+
+    == n: against plain ==
+    variant  changed  stock   wins  ties  losses  was    now    verdict
+    notched        4  coated     0     5       0  12 pt  12 pt  both pass
+
+    == Choices ==
+    letter  choice   survives to
+    n       notched  12 pt
+    i       plain    12 pt
+    The font survives to 12 pt.
+    notched is not used in i.
+    Open gaps are untested in n.
+
+    """
+  expect_comparison(
+    "em 10\n{square("n plain")}{notched}{square("i plain")}",
+    "--stock coated --sheets 5 --sizes 12 --prefer notched",
+    expected,
+  )
+}
+
+// Returns the report from its table of choices on, and checks that --prefer changes nothing above.
+fn choices_preferring(name: Str, request: Str) -> Text {
+  (usual, _) = run_command("compare {request}").stdout.cut_text("== Choices ==\n")
+  preferring = run_command("compare {request} --prefer {name}")
+  (above, choices) = preferring.stdout.cut_text("== Choices ==\n")
+  expect preferring.exit_code == 0 and preferring.stderr == "" and above == usual
+  choices else panic("the report ends with the choices")
+}
+
+test "a preferred variant that hurts or isn't compared leaves the usual choice" with scenarios {
+  wall: (Size, Str) = (4, solid_row)
+  (drawing, reason) = each(
+    (grid_lines("o año", [wall, (2, "####..####"), wall]), " hurts\n"),
+    ("em 61\n" + open_o.replace("open", "año"), "different em.\n"),
+    (grid_lines("o año", [(10, solid_row)]), "different counts.\n"),
+    (open_o.replace("open", "año").replace("#..", "#.+"), "different marks.\n"),
+  )
+  expected = """
+    letter  choice  survives to
+    o       open    4 pt
+    The font survives to 4 pt, held back by o.
+    año is not used in o.
+
+    """
+  with_tool(() => {
+    write_file("font", "em 60\n{plain_o}{open_o}{drawing}")
+    request = "font --stock book --sheets 5 --sizes 9,6,4,3"
+    expect run_command("compare {request}").stdout.contains(reason)
+    expect choices_preferring("an\u{303}o", request) == expected
+
+    // As the base, it replaces nothing, and so it's kept.
+    expect choices_preferring("año", "{request} --base año").contains("\no       año ")
+  })
+}
+
 // The plain version of compare below works from what rank prints, and counts the sizes survived.
 const model_sizes = ["4", "3", "2", "1.5"]
 const model_sheets = 6

@@ -180,6 +180,13 @@ fn font_size_line(all: [Choice], smallest_tried: Points) -> Text {
   "The font survives to {survival_text(font.survives_to(all))}{blame}.\n"
 }
 
+fn unused_line(all: [Choice], preferred: Text?) -> Text {
+  name = preferred else return ""
+  others = all.filter(choice => choice.variant.name != name)
+  if others.is_empty() { return "" }
+  "{name} is not used in {others.map(choice => choice.letter).join(", ")}.\n"
+}
+
 fn untested_line(all: [Choice]) -> Text {
   untested = all.filter(each => has_untested_gap(each.variant, regions.find(each.variant.ink)))
   if untested.is_empty() { return "" }
@@ -187,12 +194,13 @@ fn untested_line(all: [Choice]) -> Text {
 }
 
 // `all` is in the file's order.
-pub fn choices(all: [Choice], smallest_tried: Points) -> Text {
+pub fn choices(all: [Choice], smallest_tried: Points, preferred: Text?) -> Text {
   var rows: List<List<Text>> = [["letter", "choice", "survives to"]]
   for choice in font.weakest_first(all) {
     rows.push([choice.letter, choice.variant.name, survival_text(choice.smallest)])
   }
 
   table = unicode.format_table(rows, [])
-  "\n== Choices ==\n{table}{font_size_line(all, smallest_tried)}{untested_line(all)}"
+  summary = font_size_line(all, smallest_tried) + unused_line(all, preferred) + untested_line(all)
+  "\n== Choices ==\n{table}{summary}"
 }

@@ -678,6 +678,102 @@ test "a preferred variant that hurts or isn't compared leaves the usual choice" 
   })
 }
 
+// Returns the variants of the sample whose headings begin like this.
+fn from_sample(heading: Str) -> Text {
+  blocks = sample.utf8_lossy().split_text("\n\n").map(block => "{block}\n")
+  blocks.filter(block => block.starts_with("letter {heading}")).join("")
+}
+
+const ten_sheets = "--stock newsprint --sheets 10 --sizes 6,5.5,5,4.5,4"
+const m_against_plain = """
+  Test papers: newsprint 1 to 10
+
+  == m: against plain ==
+  variant  changed  stock      wins  ties  losses  was     now     verdict
+  notched       12  newsprint     9     1       0  5.5 pt  4.5 pt  helps
+  deep          24  newsprint     9     1       0  5.5 pt  4.5 pt  helps
+  """
+
+test "a preferred variant is chosen though it doesn't help, or another does better" with scenarios {
+  expected = """
+    {m_against_plain}
+
+    == e: against plain ==
+    variant  changed  stock      wins  ties  losses  was     now     verdict
+    notched        6  newsprint     0    10       0  4.5 pt  4.5 pt  unclear
+    deep          18  newsprint     1     8       1  4.5 pt  4.5 pt  unclear
+
+    == Choices ==
+    letter  choice   survives to
+    e       notched  5.5 pt
+    m       notched  5 pt
+    The font survives to 5.5 pt, held back by e.
+
+    """
+  file = "em 40\n{from_sample("m")}{from_sample("e")}"
+  expect_comparison(file, "{ten_sheets} --prefer notched", expected)
+}
+
+test "a preferred base is kept, though other variants help" with scenarios {
+  expected = """
+    {m_against_plain}
+
+    == Choices ==
+    letter  choice  survives to
+    m       plain   5.5 pt
+    The font survives to 5.5 pt, held back by m.
+
+    """
+  expect_comparison("em 40\n{from_sample("m")}", "{ten_sheets} --prefer plain", expected)
+}
+
+test "letters without the preferred variant get their usual choice, and are named in order"
+    with scenarios {
+  expected = """
+    {m_against_plain}
+
+    == ñ: against plain ==
+    variant  changed  stock      wins  ties  losses  was     now   verdict
+    deep          14  newsprint    10     0       0  5.5 pt  4 pt  helps
+
+    == Choices ==
+    letter  choice   survives to
+    m       notched  5 pt
+    ñ       deep     4.5 pt
+    o       plain    4 pt
+    n       plain    4 pt
+    The font survives to 5 pt, held back by m.
+    notched is not used in o, ñ, n.
+    Open gaps are untested in n.
+
+    """
+  drawings: List<Text> = [
+    "em 10\n{small_o}",
+    "em 40\n{from_sample("m")}{from_sample("ñ plain")}{from_sample("ñ deep")}",
+    "em 10\n" + grid_lines("n plain", [(2, "######"), (4, "##..##")]),
+  ]
+  expect_comparison(drawings.join(""), "{ten_sheets} --prefer notched", expected)
+}
+
+test "a preferred variant replaces a named base" with scenarios {
+  expected = """
+    Test papers: newsprint 1 to 10
+
+    == m: against notched ==
+    variant  changed  stock      wins  ties  losses  was     now     verdict
+    plain         12  newsprint     0     1       9  4.5 pt  5.5 pt  hurts
+    deep          12  newsprint     3     7       0  4.5 pt  4.5 pt  unclear
+
+    == Choices ==
+    letter  choice  survives to
+    m       deep    5 pt
+    The font survives to 5 pt, held back by m.
+
+    """
+  options = "{ten_sheets} --base notched --prefer deep"
+  expect_comparison("em 40\n{from_sample("m")}", options, expected)
+}
+
 // The plain version of compare below works from what rank prints, and counts the sizes survived.
 const model_sizes = ["4", "3", "2", "1.5"]
 const model_sheets = 6

@@ -819,6 +819,17 @@ fn plain_changes(a: Int, b: Int) -> Int {
     .count(differs => differs)
 }
 
+// Returns the letter's row among the choices, and the line on the font's size.
+fn plain_ending(choice: Str, survived: [List<Int>]) -> List<Text> {
+  least = survived.flat_map(sheets => copy sheets).min() else panic("there are sheets")
+  blame = if least == model_sizes.size { "" } else { ", held back by o" }
+  ["o {choice} {size_after(least)}", "The font survives to {size_after(least)}{blame}."]
+}
+
+fn unpadded_lines(output: Str) -> List<Text> {
+  output.lines().map(line => line.words().list().join(" "))
+}
+
 test "compare agrees with a plain version that ranks on one paper at a time" with scenarios {
   set_time_limit(120s)
   seed = each(0..8)
@@ -842,7 +853,7 @@ test "compare agrees with a plain version that ranks on one paper at a time" wit
 
     survived =
       names.map(name => rankings.map(sheets => sheets.map(text => survived_in(text, name))))
-    var rows = List<Text>(), choice = base, best = (-1, 0)
+    var rows = List<Text>(), hurting = List<Int>(), choice = base, best = (-1, 0)
     for i, name in names {
       if i == base { continue }
       changed = plain_changes(widths[base], widths[i])
@@ -853,6 +864,7 @@ test "compare agrees with a plain version that ranks on one paper at a time" wit
         rows.push("{name} {changed} {stock} {row}")
       }
 
+      if verdicts.has("hurts") { hurting.push(i) }
       merit = (survived[i].sum(sheets => sheets.sum()), -changed)
       if verdicts.has("helps") and not verdicts.has("hurts") and merit > best {
         choice = i
@@ -860,14 +872,19 @@ test "compare agrees with a plain version that ranks on one paper at a time" wit
       }
     }
 
-    least = survived[choice].flat_map(sheets => copy sheets).min() else panic("there are sheets")
-    blame = if least == model_sizes.size { "" } else { ", held back by o" }
-    output = run_command("compare {request} {papers} --base {names[base]}").stdout
-    lines = output.lines().map(line => line.words().list().join(" "))
+    command = "compare {request} {papers} --base {names[base]}"
+    lines = unpadded_lines(run_command(command).stdout)
     expect lines[4..8] == rows
-    expect lines[11..] == [
-      "o {names[choice]} {size_after(least)}",
-      "The font survives to {size_after(least)}{blame}.",
-    ]
+    expect lines[11..] == plain_ending(names[choice], survived[choice])
+
+    for i, name in names {
+      ending = if hurting.has(i) {
+        plain_ending(names[choice], survived[choice]) + ["{name} is not used in o."]
+      } else {
+        plain_ending(name, survived[i])
+      }
+
+      expect unpadded_lines(run_command("{command} --prefer {name}").stdout) == lines[..11] + ending
+    }
   })
 }

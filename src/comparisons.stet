@@ -145,9 +145,28 @@ fn Comparison.usual_choice(self) -> Score {
   best.score
 }
 
+spec fn never_hurts(challenger: Challenger) -> Bool {
+  every tally in challenger.tallies { tally.verdict != :hurts }
+}
+
+// A variant of this name may be the choice.
+spec fn Comparison.allows(self, name: Text) -> Bool {
+  name == @base.variant.name
+    or any each in @challengers { each.score.variant.name == name and never_hurts(each) }
+}
+
 // Returns the score of the variant to use. A preferred variant needn't help, but like any other, it
 // can't replace the base if it hurts or wasn't compared.
 pub fn Comparison.choice(self, preferred: Text? = none) -> Score {
+  claim if preferred is some(name) and @allows(name) {
+    result.variant.name == name
+  } else {
+    result == @usual_choice()
+  }
+
+  // Whatever is preferred, a variant that hurts or wasn't compared never replaces the base.
+  claim result == @base or any each in @challengers { result == each.score and never_hurts(each) }
+
   name = preferred else return @usual_choice()
   if name == @base.variant.name { return @base }
   named = @challengers.first_where(each => each.score.variant.name == name and not each.hurts())

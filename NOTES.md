@@ -20,7 +20,7 @@
    preferred.
 9. The font is never said to survive to a size if any choice fails on any test paper there, or at a
    larger size.
-10. `--prefer` changes nothing above `== Choices ==`, and a report without it shows no trace of it.
+10. `--prefer` changes nothing above `== Choices ==`, and nothing at all unless it's given.
 11. The size beside each choice is the one that `rank` gives that very variant on the same papers.
 
 ## Other rules

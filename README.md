@@ -8,6 +8,7 @@ survive, so you can see whether an ink trap earns its place.
     tmp/inkspread rank examples/letters.txt                  # test and rank every letter
     tmp/inkspread rank examples/letters.txt --letter m --sizes 5,4.75,4.5,4.25 --sheets 10
     tmp/inkspread compare examples/letters.txt               # does each trap help, and on which stock?
+    tmp/inkspread compare examples/letters.txt --prefer deep # the whole font in one style of trap
     tmp/inkspread show examples/letters.txt ñ 5              # the variants side by side at 5 pt
     tmp/inkspread soak examples/letters.txt e plain 4        # the ink spreading and drying
     tmp/inkspread count examples/letters.txt                 # pieces and holes, as drawn
@@ -89,11 +90,28 @@ keep each letter at the same place in all its grids.
 **The choice** for a letter is made among the variants that help on some stock and hurt on none. It's
 the one that survives the most sizes, added up over all the papers, where a size below a failure
 doesn't count. Of equals, it's the one with the fewest changed cells, and then the first in the file.
-If none qualifies, the base is kept.
+If none qualifies, the base is kept. A choice may do better on most sheets and still have a worse
+worst sheet than the base, which can make the font's size larger than it would be with the base.
 
 The report ends with each letter's choice, and the size that `rank` gives it on the same papers. The
 font survives to the weakest of those sizes, and the letters that hold it back are named. So are
 those whose choice has an open gap and no marks, since it could pass with that gap filled.
+
+## One style for the whole font
+
+`compare --prefer NAME` makes the variant of that name each letter's choice. It needn't be shown to
+help, and another may survive more sizes. If NAME is a letter's base, the base is kept. Names match
+as they do for `--base`, and you can give both options. Nothing changes above `== Choices ==`, and
+everything below it follows the new choices.
+
+**A variant that hurts on any stock, or isn't compared, still never replaces the base.** Such a letter
+gets its usual choice, as does one with no variant of that name. These letters are named right after
+the font's size, and a letter's own section shows if its variant hurts or wasn't compared:
+
+    notched is not used in o, e.
+
+To see the font in that style regardless, give `--base NAME --prefer NAME`, for letters that all have
+the variant. If no requested letter has it, `--prefer` is refused, with exit code 2.
 
 ## What's proved
 
@@ -127,9 +145,13 @@ These hold for every input, in any run that doesn't panic.
   every sheet. That equal drawings do fare alike is only tested, and so are `changed`, `was` and
   `now`.
 - **The choice.** A variant is compared just when its em, counts and marked cells are the base's. The
-  base is replaced just when a compared variant helps on some stock and hurts on none, and then by
-  such a variant. Which reason is given for leaving one out is only tested. So are adding up the
-  sizes survived, and taking the first of equals.
+  usual choice replaces the base just when a compared variant helps on some stock and hurts on none,
+  and then by such a variant. Which reason is given for leaving one out is only tested. So are adding
+  up the sizes survived, and taking the first of equals.
+- **A preferred style.** The preferred variant is chosen if it's the base, or is compared and hurts
+  on no stock. Otherwise the usual choice stands. Either way, a variant that hurts or isn't compared
+  never replaces the base. Taking the name from the command line is only tested. So are refusing a
+  mistyped one, naming the letters that don't use it, and leaving the rest of the report alone.
 - **The font.** Each choice that's listed has the size that ranking gives it, and the weakest come
   first. The font's size is one of those, and no listed choice fails on any test paper there, or at a
   larger size. That every requested letter is listed is only tested, and so is naming the letters

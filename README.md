@@ -115,52 +115,50 @@ the variant. If no requested letter has it, `--prefer` is refused, with exit cod
 
 ## What's proved
 
-These hold for every input, in any run that doesn't panic.
+These hold for every input, in any run that doesn't panic. They cover just the sizes and papers that
+were tried, so a letter that survives to 5.5 pt may still fail at a larger size that wasn't.
 
-- **Ink.** After every step, wet and dried ink total exactly the amount applied, and after the last
-  step none is wet. A print is only judged once it's dry. That the amount applied matches the
-  letter's area is only tested, and so is where the ink flows, against a plain version.
-- **Counting.** Cells touch just as "Touching" says. A picture in a white frame is divided exactly:
-  cells that touch are in one region, and each region is joined and of one color. The first region
-  is the white around the letter, and includes all white on the picture's edges. The count of holes
-  is the number of other white regions, and the count of pieces is the number of inked ones.
-- **Papers.** Every command that prints a letter tests it on just the papers that its options ask
-  for, each once, and on at least one. Reading the options is only tested.
+- **Ink.** After every step, wet and dried ink total exactly the amount applied. A print is only
+  judged once all its ink is dry. That the amount applied matches the letter's area is only tested.
+- **Counting.** Pieces and holes are counted exactly, in drawings and in prints, by the rule under
+  "Touching". Counting the marked gaps is only tested.
+- **Papers.** Every command that prints a letter tests it on just the papers that were asked for,
+  each once, and on at least one.
 - **Passing.** A variant never passes a size if its print on any of those papers changes either
   count, or blackens the middle of any `+`. Finding the marks and the paper under them is only
-  tested. So are the rule that the holes and pieces are the same ones, and that a good print
-  has no faults.
-- **Scores.** Each variant has one score, made from its own drawing at every size on every paper.
-  It survives to the smallest size that passes along with all the larger ones, and to "no size" only
-  if it fails the largest.
+  tested. So are the rule that the holes and pieces are the same ones, and that a good print passes.
+- **Surviving.** Each variant is tried at every size on every paper. It survives to the smallest size
+  that passes along with all the larger ones, and to "no size" only if it fails the largest.
 - **Ranking.** A variant's rank is one more than the number that survive smaller, so equals share
-  one. The scores come best first, with equals in the file's order.
-- **Failures.** Each fault that's found in a print is picked for the report once, at the largest
-  size where it's found, and the same damage in another place is picked separately. New holes count
-  as one only if they're in the same gap. Telling the gaps apart is only tested, and so is naming the
-  damage and its place.
-- **Verdicts.** A drawing's size on a sheet is the one that ranking on that sheet alone gives. Wins,
+  one. The best come first, with equals in the file's order.
+- **Failures.** Each failure that's found is listed once, at the largest size where it's found. New
+  holes count as one failure if a straight line of white joins them in the drawing, even if they
+  appear at different sizes. Finding each failure, its place and that line is only tested.
+- **Verdicts.** A drawing's size on a sheet is the one that `rank` gives it on that sheet alone. Wins,
   ties and losses count those sizes, and the verdict follows the table above. Swapping the base and
-  a variant swaps wins with losses and `helps` with `hurts`. Drawings whose prints fare alike tie on
-  every sheet. That equal drawings do fare alike is only tested, and so are `changed`, `was` and
-  `now`.
-- **The choice.** A variant is compared just when its em, counts and marked cells are the base's. The
-  usual choice replaces the base just when a compared variant helps on some stock and hurts on none,
-  and then by such a variant. Which reason is given for leaving one out is only tested. So are adding
-  up the sizes survived, and taking the first of equals.
+  a variant swaps wins with losses and `helps` with `hurts`. That equal drawings tie on every sheet
+  is only tested, and so are `changed`, `was` and `now`.
+- **The choice.** A variant is compared exactly when its em, counts and marked cells are the base's.
+  Without `--prefer`, the choice is a compared variant that helps on some stock and hurts on none,
+  or the base if there's no such variant. Picking the best of several is only partly proved: adding
+  up the sizes survived, and taking the first of equals, are only tested.
 - **A preferred style.** The preferred variant is chosen if it's the base, or is compared and hurts
   on no stock. Otherwise the usual choice stands. Either way, a variant that hurts or isn't compared
-  never replaces the base. Taking the name from the command line is only tested. So are refusing a
-  mistyped one, naming the letters that don't use it, and leaving the rest of the report alone.
-- **The font.** Each choice that's listed has the size that ranking gives it, and the weakest come
-  first. The font's size is one of those, and no listed choice fails on any test paper there, or at a
-  larger size. That every requested letter is listed is only tested, and so is naming the letters
-  that hold the font back.
+  never replaces the base. That `--prefer` leaves the rest of the report alone is only tested.
+- **The font.** Each variant in the table of choices has the size that `rank` gives it, and the
+  weakest come first. The font's size is the weakest of those, so none of them fails on any test
+  paper there, or at a larger size. That the table has every requested letter, each with the variant
+  that was chosen for it, is only tested.
 
-Everything else is only tested: reading the file, the fibers, the notes on untested gaps, and
-turning the results into tables, messages and pictures. For the fibers, it's proved that papers, and
-the tiles that make up a paper, all have different numbers to seed them. That the fibers then
-differ, and are the same for every variant and in every run, is tested.
+Everything else is only tested:
 
-That no cell's ink is ever negative or more than a full film is part of its type, which is checked
-as the program runs unless the compiler can rule it out. So are indexes and overflow.
+- **Reading** the file and the options, which includes finding the letters, the base and the
+  preferred variant that you name.
+- **Making a print:** scaling the drawing, laying the fibers, where the ink flows, and which cells
+  look black. So it's only tested that every variant meets the same fibers, in every run.
+- **Writing the report:** putting the results above into tables, messages and pictures. That includes
+  the notes on untested gaps, the reason that a variant isn't compared, and naming the letters that
+  hold the font back or don't use the preferred style.
+
+No cell's ink is ever negative or more than a full film. That's checked as the program runs, unless
+the compiler can rule it out, and so are indexes and overflow.

@@ -774,6 +774,47 @@ test "a preferred variant replaces a named base" with scenarios {
   expect_comparison("em 40\n{from_sample("m")}", options, expected)
 }
 
+test "rank notes each variant whose em or marks aren't the first one's" with scenarios {
+  plain = from_sample("m plain")
+  bare = plain.replace("+", ".")
+  low = bare.trim_suffix("#####....#####....#####\n") + "#####.++.#####.++.#####\n"
+  drawings: List<Text> = [
+    "em 40\n{plain}",
+    low.replace("plain", "low"),
+    "letter m padded\n" + plain.lines()[1..].map(row => "{row}..\n").join(""),
+    bare.replace("plain", "bare"),
+    "em 20\n" + low.replace("plain", "copy"),
+  ]
+  expected = """
+    Test papers: newsprint 1 to 3
+    A size is ok if every paper keeps the shape. Otherwise it shows how many did.
+
+    == m: 1 piece, 0 holes ==
+    Note: low faces a different test from plain: different marks.
+    Note: bare could pass with its gaps filled. Mark them with + to test them.
+    Note: bare faces a different test from plain: different marks.
+    Note: copy faces a different test from plain: different em.
+
+    rank  variant  survives to   6    5  4.5
+       1  low      4.5 pt       ok   ok   ok
+       1  bare     4.5 pt       ok   ok   ok
+       1  copy     4.5 pt       ok   ok   ok
+       4  plain    6 pt         ok  0/3  0/3
+       4  padded   6 pt         ok  0/3  0/3
+
+    plain   5 pt  a marked gap fills (row 8, column 16), on 2 papers, such as newsprint 1
+            5 pt  a marked gap fills (row 8, column 7), on newsprint 2
+    padded  5 pt  a marked gap fills (row 8, column 16), on 2 papers, such as newsprint 1
+            5 pt  a marked gap fills (row 8, column 7), on newsprint 2
+
+    """
+  with_tool(() => {
+    write_file("font", drawings.join(""))
+    expect run_command("rank font --sizes 6,5,4.5 --stock newsprint --no-pictures")
+      == CommandResult { stdout: expected }
+  })
+}
+
 // The plain version of compare below works from what rank prints, and counts the sizes survived.
 const model_sizes = ["4", "3", "2", "1.5"]
 const model_sheets = 6

@@ -5,6 +5,7 @@ import ./events { first_events }
 import ./faults { Fault }
 import ./font { Choice }
 import ./letters { Letter, Variant }
+import ./likeness { Difference }
 import ./paper { Paper }
 import ./press { Points, size_text }
 import ./regions { Regions }
@@ -103,25 +104,44 @@ fn has_untested_gap(variant: Variant, drawn: Regions) -> Bool {
   variant.gaps.is_empty() and drawn.has_open_gap()
 }
 
-// Warns of drawings whose ranks don't mean what they seem to.
+// A reason that a variant's rank may not mean what it seems to.
+type Caution = differs(Difference) | untested_gap | fewer_gaps(than: Text)
+
+fn cautions_for(variant: Variant, letter: Letter) -> List<Caution> {
+  // Whatever keeps `compare` from setting a variant against the first, `rank` says too.
+  claim if likeness.difference(letter.variants[0], variant) is some(reason) {
+    result.has(:differs(reason))
+  }
+
+  first = letter.variants[0]
+  drawn = regions.find(variant.ink)
+  var found = List<Caution>()
+  if drawn.counts() != regions.find(first.ink).counts() { found.push(:differs(:counts)) }
+  if has_untested_gap(variant, drawn) {
+    found.push(:untested_gap)
+  } else if letter.variants.first_where(other => other.gaps.size > variant.gaps.size)
+      is some(other) {
+    found.push(:fewer_gaps(other.name))
+  }
+
+  found
+}
+
+fn caution_text(caution: Caution, variant: Variant, first: Variant) -> Text {
+  match caution {
+    :differs(:counts) =>
+      "is drawn with {regions.find(variant.ink).counts()}, and is judged against that."
+    :differs(reason) => "faces a different test from {first.name}: different {reason.name}."
+    :untested_gap => "could pass with its gaps filled. Mark them with + to test them."
+    :fewer_gaps(other) => "has fewer marked gaps than {other}, so its test may be easier."
+  }
+}
+
 fn cautions(letter: Letter) -> Text {
   var text = ""
-  first = regions.find(letter.variants[0].ink).counts()
   for variant in letter.variants {
-    drawn = regions.find(variant.ink)
-    if drawn.counts() != first {
-      text.add("Note: {variant.name} is drawn with {drawn.counts()}, and is judged against that.\n")
-    }
-
-    better_marked = letter.variants.first_where(other => other.gaps.size > variant.gaps.size)
-    if has_untested_gap(variant, drawn) {
-      text.add(
-        "Note: {variant.name} could pass with its gaps filled. Mark them with + to test them.\n"
-      )
-    } else if better_marked is some(other) {
-      text.add(
-        "Note: {variant.name} has fewer marked gaps than {other.name}, so its test may be easier.\n"
-      )
+    for caution in cautions_for(variant, letter) {
+      text.add("Note: {variant.name} {caution_text(caution, variant, letter.variants[0])}\n")
     }
   }
 

@@ -152,3 +152,28 @@ test "a variant is noted if it marks none of its gaps or fewer than a rival, and
     expect notes.count("Note: v{i} ") == if is_less_tested { 1 } else { 0 }
   }
 }
+
+test "a variant's last note says if its em or marks aren't the first's, whatever its counts" (
+  seed: Int,
+) {
+  var rng = random.new(seed)
+  ems = List.filled_by(3, _ => if rng.chance(0.2) { 11 } else { 10 })
+  marks = List.filled_by(3, _ => ["+.", ".+", ".."][rng.below(3)])
+  variants = List.filled_by(3, i => {
+    // These add nothing, a hole, a piece, or just a white row.
+    below = ["", "####", ".... #...", "...."][rng.below(4)]
+    Variant { ..variant(ems[i], "#### #{marks[i]}# {below}"), name: "v{i}" }
+  })
+
+  notes = cautions(Letter { name: "n", variants }).lines().map(line => copy line)
+  for i, each in variants {
+    own = notes.filter(note => note.starts_with("Note: v{i} "))
+    is_same_test = ems[i] == ems[0] and marks[i] == marks[0]
+    reason = if ems[i] != ems[0] { "em" } else { "marks" }
+    expect own.count(note => note.contains("different")) == if is_same_test { 0 } else { 1 }
+    expect is_same_test
+      or own.last() == "Note: v{i} faces a different test from v0: different {reason}."
+    expect own.any(note => note.contains("is drawn with"))
+      == (regions.find(each.ink).counts() != regions.find(variants[0].ink).counts())
+  }
+}

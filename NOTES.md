@@ -22,6 +22,7 @@
    larger size.
 10. `--prefer` changes nothing above `== Choices ==`, and nothing at all unless it's given.
 11. The size beside each choice is the one that `rank` gives that very variant on the same papers.
+12. `rank` always notes a variant that `compare` would leave out against the letter's first.
 
 ## Other rules
 - A letter may be at most 144 pt wide or tall as printed, since memory grows with its area. A larger
@@ -32,8 +33,9 @@
   refused. A comment doesn't end a grid.
 - Each variant is judged against its own drawing, and `rank` ranks them all together. It notes one
   whose counts differ from the first variant's, one that has an open gap and no marks, and one with
-  fewer marked gaps than another. An open gap is white around the letter that lies between two parts
-  of one piece, in a row or a column.
+  fewer marked gaps than another. A variant's last note says if its `em` isn't the first variant's,
+  or else if its marked cells aren't, whatever its counts. No note changes a rank. An open gap is
+  white around the letter that lies between two parts of one piece, in a row or a column.
 - Marks that touch are one gap. It fills if the paper under the middle of any of them looks black.
 - Every grid is placed with its top left corner at the same spot on the paper.
 - Each failure is reported once, at the largest size where it happens. Its row and column are the

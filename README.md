@@ -39,7 +39,8 @@ blot has the same counts as an m. Put the mark in the middle of its gap, because
 that's beside a stroke. A notch that's meant to fill needs no mark.
 
 Repeat `letter NAME VARIANT` for each variant. Put the letter and its marks at the same place in all
-the grids, so that the variants meet the same fibers and face the same test.
+the grids, so that the variants meet the same fibers and face the same test. `rank` notes a variant
+whose `em`, counts or marks differ from the first one's, but still ranks it with the rest.
 
 ## How a variant is judged
 
@@ -131,6 +132,8 @@ were tried, so a letter that survives to 5.5 pt may still fail at a larger size 
   that passes along with all the larger ones, and to "no size" only if it fails the largest.
 - **Ranking.** A variant's rank is one more than the number that survive smaller, so equals share
   one. The best come first, with equals in the file's order.
+- **Notes.** `rank` has a note for each variant that `compare` would leave out against the first,
+  with the same reason. Printing it, and that a fair variant gets no such note, are only tested.
 - **Failures.** Each failure that's found is listed once, at the largest size where it's found. New
   holes count as one failure if a straight line of white joins them in the drawing, even if they
   appear at different sizes. Finding each failure, its place and that line is only tested.

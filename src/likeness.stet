@@ -17,6 +17,8 @@ fn marked_cells(variant: Variant) -> Set<Cell> {
   Set.of(variant.gaps.flat_map(gap => copy gap))
 }
 
+pub fn have_same_marks(a: Variant, b: Variant) -> Bool { marked_cells(a) == marked_cells(b) }
+
 // Returns the first reason, or none if it's fair to compare them.
 pub fn difference(a: Variant, b: Variant) -> Difference? {
   claim (result is none)
@@ -26,7 +28,7 @@ pub fn difference(a: Variant, b: Variant) -> Difference? {
 
   if a.em != b.em { return :em }
   if regions.find(a.ink).counts() != regions.find(b.ink).counts() { return :counts }
-  if marked_cells(a) != marked_cells(b) { return :marks }
+  if not have_same_marks(a, b) { return :marks }
   none
 }
 

@@ -172,6 +172,7 @@ test "rank warns of drawings whose ranks may mislead" with scenarios {
 
     == l: 1 piece, 0 holes ==
     Note: cut is drawn with 2 pieces, 0 holes, and is judged against that.
+    Note: hair faces a different test from bar: different em.
 
     rank  variant  survives to   12    9
        1  bar      9 pt          ok   ok

@@ -124,6 +124,13 @@ fn cautions_for(variant: Variant, letter: Letter) -> List<Caution> {
     found.push(:fewer_gaps(other.name))
   }
 
+  // `likeness.difference` won't do here, since it stops at the counts.
+  if variant.em != first.em {
+    found.push(:differs(:em))
+  } else if not likeness.have_same_marks(first, variant) {
+    found.push(:differs(:marks))
+  }
+
   found
 }
 

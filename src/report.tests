@@ -134,7 +134,7 @@ fn gapped(name: Str, top: Str, symbols: [u8], is_flipped: Bool, is_turned: Bool)
   Variant { ..variant(10, rows.join(" ")), name }
 }
 
-test "a variant is noted if it marks none of its gaps or fewer than a rival, and only then" (
+test "a variant is warned of if it marks none of its gaps or fewer than a rival, and only then" (
   seed: Int,
   is_flipped: Bool,
   is_turned: Bool,
@@ -149,7 +149,9 @@ test "a variant is noted if it marks none of its gaps or fewer than a rival, and
   notes = cautions(Letter { name: "x", variants })
   for i, count in marked {
     is_less_tested = (count == 0 and gap_count > 0) or marked.any(other => other > count)
-    expect notes.count("Note: v{i} ") == if is_less_tested { 1 } else { 0 }
+    warnings = notes.count("Note: v{i} could pass ") + notes.count("Note: v{i} has fewer ")
+    expect warnings == if is_less_tested { 1 } else { 0 }
+    expect notes.count("Note: v{i} ") == warnings + if markings[i] == markings[0] { 0 } else { 1 }
   }
 }
 

@@ -816,6 +816,24 @@ test "rank notes each variant whose em or marks aren't the first one's" with sce
   })
 }
 
+test "a second --sizes adds to the first" with scenarios {
+  expected = """
+    Test papers: coated 1 to 3, book 1 to 3, newsprint 1 to 3
+
+    == Choices ==
+    letter  choice  survives to
+    m       plain   5.5 pt
+    e       plain   5 pt
+    The font survives to 5.5 pt, held back by m.
+
+    """
+  expect_comparison(
+    "em 40\n{from_sample("m plain")}{from_sample("e plain")}",
+    "--sizes 3,5 --sizes 6,5.5 --sizes 12,6 --sheets 3",
+    expected,
+  )
+}
+
 // The plain version of compare below works from what rank prints, and counts the sizes survived.
 const model_sizes = ["4", "3", "2", "1.5"]
 const model_sheets = 6

@@ -834,6 +834,38 @@ test "a second --sizes adds to the first" with scenarios {
   )
 }
 
+test "the sizes tried are just those asked for, however they're split among options"
+    with scenarios {
+  var rng = random.new(each(0..12))
+  known: List<Text> = ["4", "3.5", "2.25", "1", "0.5"]
+  lists = List.filled_by(rng.between(1, 4), _ => {
+    List.filled_by(rng.between(1, 3), _ => known[rng.below(known.size)])
+  })
+
+  asked = known.filter(size => lists.any(list => list.has(size)))
+  apart = lists.map(list => "--sizes {list.join(",")}").join(" ")
+  request = "rings --stock newsprint --sheets 2"
+  with_tool(() => {
+    expect has_row(
+      run_command("rank {request} {apart}").stdout,
+      "rank variant survives to {asked.join(" ")}".words().list(),
+    )
+    expect run_command("compare {request} {apart}")
+      == run_command("compare {request} --sizes {asked.join(",")}")
+  })
+}
+
+test "with no --sizes, the sizes tried are those that the help gives" with scenarios {
+  usual = "12,10,9,8,7,6.5,6,5.5,5,4.5,4,3.5,3"
+  with_tool(() => {
+    expect run_command("rank --help").stdout.contains("({usual} by default)")
+    expect has_row(
+      run_command("rank rings --stock book --sheets 1").stdout,
+      "rank variant survives to {usual.replace(",", " ")}".words().list(),
+    )
+  })
+}
+
 // The plain version of compare below works from what rank prints, and counts the sizes survived.
 const model_sizes = ["4", "3", "2", "1.5"]
 const model_sheets = 6

@@ -23,11 +23,13 @@
 10. `--prefer` changes nothing above `== Choices ==`, and nothing at all unless it's given.
 11. The size beside each choice is the one that `rank` gives that very variant on the same papers.
 12. `rank` always notes a variant that `compare` would leave out against the letter's first.
+13. Every size that's asked for is tested.
 
 ## Other rules
 - A letter may be at most 144 pt wide or tall as printed, since memory grows with its area. A larger
   one is refused before anything is printed.
 - A size is above 0 and has at most two decimals. Sizes may come in any order, and repeats are dropped.
+  Several `--sizes` add up, and the usual sizes apply only if there's none.
 - An `em` is from 1 to 16,384, and a later `em` line applies to the grids after it.
 - A grid's rows are all indented alike, and a blank line ends it. A row that breaks either rule is
   refused. A comment doesn't end a grid.

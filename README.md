@@ -47,6 +47,8 @@ whose `em`, counts or marks differ from the first one's, but still ranks it with
 - **Paper.** There are three stocks: `coated`, `book` and `newsprint`. Each is tested with three
   seeds, or twenty in `compare`, unless you give `--stock`, `--sheets` or `--seed`. To look at the
   paper that a report calls "newsprint 2", add `--stock newsprint --seed 2 --sheets 1`.
+- **Sizes.** `rank` and `compare` try 13 sizes from 12 pt to 3, unless you give `--sizes`. If you
+  give it more than once, the lists add up.
 - **Ink.** The paper is divided into cells of about 0.02 mm. In each of 64 steps, wet ink seeps
   between cells, fastest along fibers, and some of it dries. A cell looks black if it and its
   surroundings hold a quarter of a full film. Each dot in a picture is one cell.
@@ -125,6 +127,8 @@ were tried, so a letter that survives to 5.5 pt may still fail at a larger size 
   "Touching". Counting the marked gaps is only tested.
 - **Papers.** Every command that prints a letter tests it on just the papers that were asked for,
   each once, and on at least one.
+- **Sizes.** `rank` and `compare` try just the sizes in all your `--sizes` lists, or the usual ones
+  if there's no list. Reading each list is only tested.
 - **Passing.** A variant never passes a size if its print on any of those papers changes either
   count, or blackens the middle of any `+`. Finding the marks and the paper under them is only
   tested. So are the rule that the holes and pieces are the same ones, and that a good print passes.

@@ -32,8 +32,9 @@ type Command =
   | soak(file: cli.File, letter: Text, variant: Text, size: Points)
 
 data Survey {
-  letters: List<Text>,           // only this letter
-  sizes: Sizes = Sizes.usual(),  // the print sizes in points
+  letters: List<Text>,  // only this letter
+  // the print sizes in points (12,10,9,8,7,6.5,6,5.5,5,4.5,4,3.5,3 by default)
+  size_lists: List<Sizes>,
 }
 
 data RankOptions {
@@ -52,7 +53,7 @@ Options is cli.Cli {
   stocks as "--stock", sheets as "--sheets N", seed as "--seed N", command as "COMMAND"
 }
 
-Survey is cli.Cli { letters as "--letter NAME", sizes as "--sizes LIST" }
+Survey is cli.Cli { letters as "--letter NAME", size_lists as "--sizes LIST" }
 CompareOptions is cli.Cli { base as "--base NAME", prefer as "--prefer NAME" }
 
 // Something that the user has to put right before the command can run.
@@ -131,19 +132,34 @@ fn check_fit(letter: Letter, size: Points) {
   }
 }
 
+fn Survey.sizes(self) -> Sizes {
+  claim if @size_lists.size == 0 {
+    result == Sizes.usual()
+  } else {
+    every size: Points {
+      result.largest_first.has(size) == any list in @size_lists { list.largest_first.has(size) }
+    }
+  }
+
+  if @size_lists.is_empty() { return Sizes.usual() }
+  Sizes(@size_lists.flat_map(list => list.largest_first))
+}
+
 fn Survey.chosen_letters(self, all: [Letter]) -> List<Letter> {
   chosen = if @letters.is_empty() { all } else { @letters.map(name => find_letter(all, name)) }
-  for letter in chosen { check_fit(letter, @sizes.largest_first[0]) }
+  largest = @sizes().largest_first[0]
+  for letter in chosen { check_fit(letter, largest) }
   chosen
 }
 
 fn rank(file: cli.File, survey: Survey, options: RankOptions, papers: [Paper]) {
-  claim before trials.score(_, sizes, _) { sizes == survey.sizes.largest_first }
+  claim before trials.score(_, sizes, _) { sizes == survey.sizes().largest_first }
 
   chosen = survey.chosen_letters(read_letters(file))
+  asked = survey.sizes()
   io.write_stdout(report.heading(papers))
   for letter in chosen {
-    scores = trials.score(letter, survey.sizes.largest_first, papers)
+    scores = trials.score(letter, asked.largest_first, papers)
     io.write_stdout(report.ranking(letter, scores, papers))
     if not options.no_pictures {
       io.write_stdout("\n" + views.printed_shapes(letter, trials.deciding_size(scores), papers))
@@ -167,11 +183,11 @@ fn CompareOptions.preferred_among(self, requested: [Letter]) -> Text? {
 }
 
 fn compare(file: cli.File, survey: Survey, options: CompareOptions, papers: [Paper]) {
-  claim before comparisons.compare(_, _, sizes, _) { sizes == survey.sizes }
+  claim before comparisons.compare(_, _, sizes, _) { sizes == survey.sizes() }
   claim before report.choices(listed, _, _) {
     every choice in listed {
       choice.smallest
-        == trials.score_variant(choice.variant, survey.sizes.largest_first, papers).smallest
+        == trials.score_variant(choice.variant, survey.sizes().largest_first, papers).smallest
     }
   }
 
@@ -182,15 +198,16 @@ fn compare(file: cli.File, survey: Survey, options: CompareOptions, papers: [Pap
   // A missing base or a mistyped preference is refused before anything is printed.
   bases = chosen.map(letter => options.base_of(letter))
   preferred = options.preferred_among(chosen)
+  asked = survey.sizes()
   io.write_stdout(report.paper_list(papers))
   var choices = List<Choice>()
   for index, letter in chosen {
-    comparison = comparisons.compare(letter, bases[index], survey.sizes, papers)
+    comparison = comparisons.compare(letter, bases[index], asked, papers)
     if letter.variants.size > 1 { io.write_stdout(report.section(comparison)) }
     choices.push(Choice(letter.name, comparison.choice(preferred)))
   }
 
-  io.write_stdout(report.choices(choices, survey.sizes.smallest(), preferred))
+  io.write_stdout(report.choices(choices, asked.smallest(), preferred))
 }
 
 fn run(options: Options) {

@@ -199,6 +199,8 @@ test "a request that can't be met is refused before anything is printed" with sc
     expect run_command("rank letters --sheets 0")
       == refused("--sheets: has to be at least 1 (see --help)")
     expect run_command("rank letters --sizes 0").exit_code == 2
+    expect run_command("rank letters --sizes 300 --sizes 5")
+      == run_command("rank letters --sizes 5,300")
   })
 }
 

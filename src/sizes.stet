@@ -8,6 +8,28 @@ pub type Sizes { pub readonly largest_first: List<Points> }
   }
   claim @largest_first.size > 0
 
+// The sizes may come in any order, and with repeats.
+pub fn Sizes.new(asked: [Points]) -> Sizes {
+  proved require asked.size > 0
+  claim every size: Points { result.largest_first.has(size) == asked.has(size) }
+
+  var sizes = List<Points>()
+  for size in asked {
+    invariant every later in 0..sizes.size {
+      every earlier in 0..later { sizes[earlier] != sizes[later] }
+    }
+
+    sizes.push_unique(size)
+  }
+
+  rising = sizes.sorted()
+  prove every later in 0..rising.size {
+    every earlier in 0..later { rising[earlier] < rising[later] }
+  }
+
+  Sizes { largest_first: rising.reversed() }
+}
+
 pub fn Sizes.usual() -> Sizes {
   Sizes { largest_first: [12, 10, 9, 8, 7, 6.5, 6, 5.5, 5, 4.5, 4, 3.5, 3] }
 }
@@ -23,20 +45,8 @@ pub Sizes is FromText {
 
   fn read(text: Str) -> Sizes? {
     var sizes = List<Points>()
-    for word in text.split(',') {
-      invariant every later in 0..sizes.size {
-        every earlier in 0..later { sizes[earlier] != sizes[later] }
-      }
-
-      sizes.push_unique(try Points.of(try Hundredths.read(word.trim())))
-    }
-
-    rising = sizes.sorted()
-    prove every later in 0..rising.size {
-      every earlier in 0..later { rising[earlier] < rising[later] }
-    }
-
-    Sizes { largest_first: rising.reversed() }
+    for word in text.split(',') { sizes.push(try Points.of(try Hundredths.read(word.trim()))) }
+    Sizes(sizes)
   }
 }
 

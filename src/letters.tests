@@ -54,6 +54,8 @@ test "says where each mistake is" {
   check_mistake(each("em", "em 0", "em 16385", "em x", "em 8 9"), 1, :bad_em)
   check_mistake("letter a b\n#", 1, :missing_em)
   check_mistake("em 8\nletter a\n#", 2, :bad_heading)
+  check_mistake(each("em // 8", "em 8// cells", "em 8 9 // cells"), 1, :bad_em)
+  check_mistake("em 8\nletter {each("a // b", "a //b", "// // b", "//")}\n#", 2, :bad_heading)
   check_mistake("em 8\nletter a \u{1b}[2J\n#", 2, :bad_heading)
   check_mistake("em 8\nletter a b\n#\nletter a b\n#", 4, :repeated)
   check_mistake("em 8\nletter a b\n# #", 3, :bad_row)

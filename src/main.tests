@@ -868,6 +868,47 @@ test "with no --sizes, the sizes tried are those that the help gives" with scena
   })
 }
 
+test "a comment may follow an em or a heading, and isn't part of a name" with scenarios {
+  file = """
+    em 10 // cells
+    letter o deep cut // second try
+    ###
+    // the eye
+    #.#
+    ###
+    letter o a//b //old
+    ###
+    #+#
+    ###
+    letter // plain
+    // letter // first
+    #.#
+    #.#
+
+    """
+  expected = """
+    letter  variant   pieces  holes  gaps
+    o       deep cut       1      1     0
+    o       a//b           1      1     1
+    //      plain          2      0     0
+
+    """
+  with_tool(() => {
+    write_file("font", file)
+    expect run_command("count font") == CommandResult { stdout: expected }
+  })
+}
+
+test "the rows below a commented-out heading don't join the grid above" with scenarios {
+  ring = "###\n#.#\n###\n"
+  with_tool(() => {
+    write_file("font", "em 10\nletter o plain\n{ring}// letter o notched\n{ring}")
+    refusal = run_command("count font")
+    expect refusal.exit_code == 2 and refusal.stdout == ""
+    expect refusal.stderr.starts_with("inkspread: font:7: a blank line ends a grid")
+  })
+}
+
 // The plain version of compare below works from what rank prints, and counts the sizes survived.
 const model_sizes = ["4", "3", "2", "1.5"]
 const model_sheets = 6

@@ -125,3 +125,63 @@ test "however it's spaced, a drawing is read as it looks, or else refused" (seed
 
   expect ink_places(read_back) == ink_places(lines)
 }
+
+// The lines of a file with no comments or blank lines, though some of its names have slashes.
+fn uncommented_lines(edit rng: random.Rng) -> List<Text> {
+  var lines = List<Text>()
+  for index in 0..rng.between(1, 4) {
+    if index == 0 or rng.chance(0.3) { lines.push("em {rng.between(1, 99)}") }
+    letter = ["o", "/", "//", "//o", "letter"][rng.below(5)]
+    variant = ["deep", "a//b", "a//", "/", "two words"][rng.below(5)]
+    lines.push("letter {letter} v{index} {variant}")
+    for _ in 0..rng.between(1, 3) { lines.push(["#.", "#+", "##"][rng.below(3)]) }
+  }
+
+  lines
+}
+
+// None of these has `letter` as its first word.
+const remarks = ["", "old", "em 9", "##", "letters", "Letter o", "a letter", "/ letter", "\u{1b}"]
+
+fn random_comment(edit rng: random.Rng) -> Text {
+  "//{" ".repeat(rng.below(2))}{remarks[rng.below(remarks.size)]}"
+}
+
+test "comments never change the letters that are read" (seed: Int) {
+  var rng = random.new(seed), commented = ""
+  lines = uncommented_lines(edit rng)
+  for line in lines {
+    if rng.chance(0.3) {
+      commented.add("{" ".repeat(rng.below(2))}{random_comment(edit rng)}\n")
+    }
+
+    commented.add(line)
+    if not line.starts_with("#") and rng.chance(0.5) {
+      commented.add("{[" ", "\t"][rng.below(2)]}{random_comment(edit rng)}")
+    }
+
+    commented.add("\n")
+  }
+
+  letters = parse(commented)
+  expect letters == parse(lines.join("\n"))
+  for letter in letters {
+    expect letter.variants.all(variant => lines.has("letter {letter.name} {variant.name}"))
+  }
+}
+
+type Reading = accepted(List<Letter>) | refused(Mistake)
+
+fn reading_with(lines: [Text], at: Size, extra: Text) -> Reading {
+  text = (lines[..at] + [extra] + lines[at..]).join("\n")
+  :accepted(parse(text) catch mistake { return :refused(mistake) })
+}
+
+test "a commented-out heading is read as a blank line, wherever it is" (seed: Int) {
+  var rng = random.new(seed)
+  lines = uncommented_lines(edit rng)
+  heading = ["// letter o b", "//letter o b", " //\tletter", "// letter // c"][rng.below(4)]
+  for at in 0..=lines.size {
+    expect reading_with(lines, at, heading) == reading_with(lines, at, "")
+  }
+}

@@ -32,7 +32,10 @@
   Several `--sizes` add up, and the usual sizes apply only if there's none.
 - An `em` is from 1 to 16,384, and a later `em` line applies to the grids after it.
 - A grid's rows are all indented alike, and a blank line ends it. A row that breaks either rule is
-  refused. A comment doesn't end a grid.
+  refused. A comment line whose first word after `//` is `letter` counts as a blank line. Other
+  comments don't end a grid.
+- On an `em` line, or after the letter's name in a heading, a word that begins with `//` starts a
+  comment. A heading that's left with no variant is refused, and so is a comment after a row.
 - Each variant is judged against its own drawing, and `rank` ranks them all together. It notes one
   whose counts differ from the first variant's, one that has an open gap and no marks, and one with
   fewer marked gaps than another. A variant's last note says if its `em` isn't the first variant's,

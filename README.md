@@ -42,6 +42,11 @@ Repeat `letter NAME VARIANT` for each variant. Put the letter and its marks at t
 the grids, so that the variants meet the same fibers and face the same test. `rank` notes a variant
 whose `em`, counts or marks differ from the first one's, but still ranks it with the rest.
 
+A line that begins with `//` is a comment. So is the rest of an `em` line or a heading, from a word
+that begins with `//`, as in `letter e deep // second try`. A letter may still be named `//`, and a
+variant `a//b`. A commented-out heading ends the grid above it, as a blank line does, so the rows
+below it are refused unless you comment them out too.
+
 ## How a variant is judged
 
 - **Paper.** There are three stocks: `coated`, `book` and `newsprint`. Each is tested with three

@@ -21,7 +21,7 @@ pub table Problem | message: Str {
   stray_row       | "a `letter NAME VARIANT` line has to come before its rows"
   uneven_row      | "this row isn't as wide as the first row of its grid"
   shifted_row     | "this row isn't indented like the first row of its grid; use . for white"
-  detached_row    | "a blank line ends a grid; use . for a white row, or `letter NAME VARIANT` for a new grid"
+  detached_row    | "a blank line ends a grid, as does a `// letter` comment; use . for a white row, or `letter NAME VARIANT` for a new grid"
   no_ink          | "this variant has no ink"
   no_letters      | "the file has no letters"
 }
@@ -85,24 +85,41 @@ fn Reader.add_row(edit self, line: Str) {
   draft.rows.push(row)
 }
 
+fn Reader.end_grid(edit self) {
+  if edit @draft is some(draft) { draft.has_ended = not draft.rows.is_empty() }
+}
+
+fn before_comment(words: [Str]) -> [Str] {
+  words[..words.find_where(word => word.starts_with("//")) else words.size]
+}
+
 fn Reader.add_line(edit self, line: Str, line_number: Int) {
+  if line.trim().strip_prefix("//") is some(comment) {
+    // The rows below a heading that's commented out mustn't join the grid above.
+    if comment.words().first() == "letter" { @end_grid() }
+    return
+  }
+
   words = line.words().list()
   match words {
-    [] => if edit @draft is some(draft) { draft.has_ended = not draft.rows.is_empty() }
+    [] => @end_grid()
     ["em", ..] => {
       @finish_draft()
-      [_, digits] = words else fail Problem.bad_em
+      [_, digits] = before_comment(words) else fail Problem.bad_em
       @em = Em.of(digits.to_int() else fail Problem.bad_em) else fail Problem.bad_em
     }
     ["letter", ..] => {
       @finish_draft()
       em = @em else fail Problem.missing_em
-      if words.size < 3 or words.any(word => word.chars.any(c => c.is_unsafe_to_print())) {
+
+      // A letter may be named //, so a comment can only start after its name.
+      [_, letter, ..] = words else fail Problem.bad_heading
+      variant = before_comment(words[2..]).join(" ")
+      if variant.is_empty() or "{letter}{variant}".chars.any(c => c.is_unsafe_to_print()) {
         fail Problem.bad_heading
       }
 
-      variant = normal_name(words[2..].join(" "))
-      @draft = Draft { line_number, letter: normal_name(words[1]), variant, em }
+      @draft = Draft { line_number, letter: normal_name(letter), variant: normal_name(variant), em }
     }
     else => @add_row(line)
   }
@@ -112,7 +129,6 @@ fn Reader.add_line(edit self, line: Str, line_number: Int) {
 pub fn parse(text: Str) -> List<Letter> {
   var reader = Reader {}
   for index, line in text.trim_prefix("\u{feff}").lines() {
-    if line.trim().starts_with("//") { continue }
     line_number = index + 1
     reader.add_line(line, line_number) catch Problem(problem) {
       fail Mistake { line_number, problem }

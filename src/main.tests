@@ -909,6 +909,51 @@ test "the rows below a commented-out heading don't join the grid above" with sce
   })
 }
 
+const slashed_zero = "letter 0 slashed\n.###.\n#...#\n#.+##\n#.#+#\n##..#\n#...#\n.###.\n"
+
+test "the marks on the two sides of a slash each fill at their own size" with scenarios {
+  expected = """
+    Test papers: coated 1 to 3, book 1 to 3, newsprint 1 to 3
+    A size is ok if every paper keeps the shape. Otherwise it shows how many did.
+
+    == 0: 1 piece, 2 holes ==
+
+    rank  variant  survives to  12  10   9   8   7  6.5   6  5.5   5  4.5    4  3.5    3
+       1  slashed  5 pt         ok  ok  ok  ok  ok   ok  ok   ok  ok  7/9  6/9  5/9  3/9
+
+    slashed  4.5 pt  a marked gap fills (row 4, column 4), on 2 papers, such as newsprint 1
+               4 pt  a marked gap fills (row 3, column 3), on 2 papers, such as newsprint 2
+
+    """
+  with_tool(() => {
+    write_file("zero", "em 10\n{slashed_zero}")
+    expect run_command("rank zero --no-pictures") == CommandResult { stdout: expected }
+  })
+}
+
+test "marks that meet at a corner are one gap, unless ink runs between them" with scenarios {
+  drawings: List<Text> = [
+    slashed_zero,
+    "letter 0 back\n.###.\n#...#\n##+.#\n#+#.#\n#..##\n#...#\n.###.\n",
+    "letter o open\n#####\n#+..#\n#.+.#\n#..+#\n#####\n",
+    "letter o grazed\n#####\n#+#.#\n#.+.#\n#####\n",
+    "letter x outside\n#+\n+#\n",
+  ]
+  expected = """
+    letter  variant  pieces  holes  gaps
+    0       slashed       1      2     2
+    0       back          1      2     2
+    o       open          1      1     1
+    o       grazed        1      1     1
+    x       outside       1      0     2
+
+    """
+  with_tool(() => {
+    write_file("font", "em 10\n{drawings.join("")}")
+    expect run_command("count font") == CommandResult { stdout: expected }
+  })
+}
+
 // The plain version of compare below works from what rank prints, and counts the sizes survived.
 const model_sizes = ["4", "3", "2", "1.5"]
 const model_sheets = 6

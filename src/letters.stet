@@ -49,6 +49,15 @@ fn Draft.cells_with(self, symbol: u8) -> Bitmap {
 }
 
 fn Draft.variant_drawn(self) -> Variant {
+  // Marks in different holes are never one gap.
+  claim if succeeds {
+    every gap in result.gaps {
+      every mark in gap {
+        regions.find(result.ink).label_at(mark) == regions.find(result.ink).label_at(gap[0])
+      }
+    }
+  }
+
   if not @rows.any(row => row.has('#')) {
     fail Mistake { line_number: @line_number, problem: :no_ink }
   }

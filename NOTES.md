@@ -24,6 +24,7 @@
 11. The size beside each choice is the one that `rank` gives that very variant on the same papers.
 12. `rank` always notes a variant that `compare` would leave out against the letter's first.
 13. Every size that's asked for is tested.
+14. Marks in different holes are never one gap.
 
 ## Other rules
 - A letter may be at most 144 pt wide or tall as printed, since memory grows with its area. A larger
@@ -41,7 +42,8 @@
   fewer marked gaps than another. A variant's last note says if its `em` isn't the first variant's,
   or else if its marked cells aren't, whatever its counts. No note changes a rank. An open gap is
   white around the letter that lies between two parts of one piece, in a row or a column.
-- Marks that touch are one gap. It fills if the paper under the middle of any of them looks black.
+- Marks that share a side are one gap. So are marks that meet at a corner, unless the other two cells
+  there are both ink. A gap fills if the paper under the middle of any of its marks looks black.
 - Every grid is placed with its top left corner at the same spot on the paper.
 - Each failure is reported once, at the largest size where it happens. Its row and column are the
   drawing's, counted from 1, and name the top left of the hole, piece or gap. Two holes or two

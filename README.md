@@ -58,7 +58,8 @@ below it are refused unless you comment them out too.
   between cells, fastest along fibers, and some of it dries. A cell looks black if it and its
   surroundings hold a quarter of a full film. Each dot in a picture is one cell.
 - **Touching.** Ink touches ink along a side or at a corner. White touches white only along a side.
-  A hole is white that isn't joined to the outside.
+  A hole is white that isn't joined to the outside. Marks join into one gap along a side, and at a
+  corner unless the other two cells there are both ink.
 - **Passing.** A variant passes a size if, on every paper, it has as many pieces and holes as its
   drawing, they are the same ones, and the middle of every `+` is still white.
 - **Ranking.** A variant survives down to the last size before its first failure. Equals share a
@@ -129,7 +130,8 @@ were tried, so a letter that survives to 5.5 pt may still fail at a larger size 
 - **Ink.** After every step, wet and dried ink total exactly the amount applied. A print is only
   judged once all its ink is dry. That the amount applied matches the letter's area is only tested.
 - **Counting.** Pieces and holes are counted exactly, in drawings and in prints, by the rule under
-  "Touching". Counting the marked gaps is only tested.
+  "Touching". Marks in different holes are never one gap. That every mark is in a gap, and that
+  marks which should join do, is only tested.
 - **Papers.** Every command that prints a letter tests it on just the papers that were asked for,
   each once, and on at least one.
 - **Sizes.** `rank` and `compare` try just the sizes in all your `--sizes` lists, or the usual ones

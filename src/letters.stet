@@ -1,5 +1,6 @@
 // Reads the designer's file of letters. README.md describes the format.
 import unicode
+import ./gaps
 import ./grid { Bitmap, Cell }
 import ./regions
 
@@ -51,9 +52,9 @@ fn Draft.cells_with(self, symbol: u8) -> Bitmap {
 fn Draft.variant_drawn(self) -> Variant {
   // Marks in different holes are never one gap.
   claim if succeeds {
-    every gap in result.gaps {
-      every mark in gap {
-        regions.find(result.ink).label_at(mark) == regions.find(result.ink).label_at(gap[0])
+    if regions.find(result.ink) returns drawn {
+      every gap in result.gaps {
+        every mark in gap { drawn.label_at(mark) == drawn.label_at(gap[0]) }
       }
     }
   }
@@ -62,13 +63,8 @@ fn Draft.variant_drawn(self) -> Variant {
     fail Mistake { line_number: @line_number, problem: :no_ink }
   }
 
-  marks = regions.find(@cells_with('+')).all.filter(region => region.is_ink)
-  Variant {
-    name: @variant,
-    em: @em,
-    ink: @cells_with('#'),
-    gaps: marks.map(gap => gap.picture_cells()),
-  }
+  ink = @cells_with('#')
+  Variant { name: @variant, em: @em, gaps: gaps.find(@cells_with('+'), ink), ink }
 }
 
 fn Reader.finish_draft(edit self) {

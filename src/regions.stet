@@ -325,6 +325,16 @@ pub fn Regions.label_at(self, cell: Cell) -> Int {
   @labels.at(Cell { x: cell.x + 1, y: cell.y + 1 })
 }
 
+pub proof fn white_neighbors_share_a_label(picture: Bitmap, regions: Regions, a: Cell, b: Cell) {
+  require regions == find(picture), a == b or share_a_side(a, b)
+  require picture.has(a), picture.has(b), not picture.at(a), not picture.at(b)
+  claim regions.label_at(a) == regions.label_at(b)
+
+  if a != b {
+    prove touches(framed(picture), Cell { x: a.x + 1, y: a.y + 1 }, Cell { x: b.x + 1, y: b.y + 1 })
+  }
+}
+
 pub fn Regions.counts(self) -> Counts {
   Counts {
     pieces: @all.count(region => region.is_ink),

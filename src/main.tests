@@ -954,6 +954,49 @@ test "marks that meet at a corner are one gap, unless ink runs between them" wit
   })
 }
 
+test "soak follows a variant that fits though another doesn't, even on the last paper"
+    with scenarios {
+  expected = """
+    o plain at 4 pt on coated 4294967295
+
+    step 0            step 4            step 8            step 16           step 32
+    1 piece, 1 hole   1 piece, 1 hole   1 piece, 1 hole   1 piece, 1 hole   1 piece, 1 hole
+    ⣴⣿⣿⣿⣿⣿⣿⣿⣿⣿⣿⡆      ⣴⣿⣿⣿⣿⣿⣿⣿⣿⣿⣿⣆      ⣴⣿⣿⣿⣿⣿⣿⣿⣿⣿⣿⣆      ⣴⣿⣿⣿⣿⣿⣿⣿⣿⣿⣿⣦      ⣾⣿⣿⣿⣿⣿⣿⣿⣿⣿⣿⣦
+    ⣿⣿⣿⣿⣿⣿⣿⣿⣿⣿⣿⡇      ⣿⣿⣿⣿⣿⣿⣿⣿⣿⣿⣿⣿      ⣿⣿⣿⣿⣿⣿⣿⣿⣿⣿⣿⣿      ⣿⣿⣿⣿⣿⣿⣿⣿⣿⣿⣿⣿      ⣿⣿⣿⣿⣿⣿⣿⣿⣿⣿⣿⣿
+    ⣿⣿⣿⣿⡟⠉⠉⢿⣿⣿⣿⡇      ⣿⣿⣿⣿⡟⠉⠉⣿⣿⣿⣿⣿      ⣿⣿⣿⣿⡟⠉⠙⣿⣿⣿⣿⣿      ⣿⣿⣿⣿⡿⠋⠙⣿⣿⣿⣿⣿      ⣿⣿⣿⣿⣿⠋⠛⣿⣿⣿⣿⣿
+    ⣿⣿⣿⣿⣧⣄⣠⣾⣿⣿⣿⡇      ⣿⣿⣿⣿⣧⣤⣤⣿⣿⣿⣿⣿      ⣿⣿⣿⣿⣧⣤⣤⣿⣿⣿⣿⣿      ⣿⣿⣿⣿⣷⣤⣤⣿⣿⣿⣿⣿      ⣿⣿⣿⣿⣿⣤⣴⣿⣿⣿⣿⣿
+    ⣿⣿⣿⣿⣿⣿⣿⣿⣿⣿⣿⡇      ⣿⣿⣿⣿⣿⣿⣿⣿⣿⣿⣿⣿      ⣿⣿⣿⣿⣿⣿⣿⣿⣿⣿⣿⣿      ⣿⣿⣿⣿⣿⣿⣿⣿⣿⣿⣿⣿      ⣿⣿⣿⣿⣿⣿⣿⣿⣿⣿⣿⣿
+    ⠻⠿⠿⠿⠿⠿⠿⠿⠿⠿⠿⠇      ⠻⢿⣿⣿⣿⣿⣿⣿⣿⣿⠿⠇      ⠻⢿⣿⣿⣿⣿⣿⣿⣿⣿⠿⠏      ⠻⢿⣿⣿⣿⣿⣿⣿⣿⣿⡿⠏      ⠻⣿⣿⣿⣿⣿⣿⣿⣿⣿⡿⠏
+
+    step 64
+    1 piece, 1 hole
+    ⣾⣿⣿⣿⣿⣿⣿⣿⣿⣿⣿⣦
+    ⣿⣿⣿⣿⣿⣿⣿⣿⣿⣿⣿⣿
+    ⣿⣿⣿⣿⣿⠛⠛⣿⣿⣿⣿⣿
+    ⣿⣿⣿⣿⣿⣤⣴⣿⣿⣿⣿⣿
+    ⣿⣿⣿⣿⣿⣿⣿⣿⣿⣿⣿⣿
+    ⠻⣿⣿⣿⣿⣿⣿⣿⣿⣿⡿⠟
+
+    Ink applied: 27,179,052 units
+    step         wet       dried       total
+       0  27,179,052           0  27,179,052
+       4  24,932,413   2,246,639  27,179,052
+       8  22,686,853   4,492,199  27,179,052
+      16  18,259,139   8,919,913  27,179,052
+      32  10,055,858  17,123,194  27,179,052
+      64           0  27,179,052  27,179,052
+
+    """
+  with_tool(() => {
+    write_file(
+      "font",
+      "em 10\nletter o plain\n###\n#.#\n###\nem 1\nletter o big\n{"#".repeat(40)}\n",
+    )
+    expect run_command("soak font o plain 4 --stock coated --sheets 1 --seed 4294967295")
+      == CommandResult { stdout: expected }
+  })
+}
+
 // The plain version of compare below works from what rank prints, and counts the sizes survived.
 const model_sizes = ["4", "3", "2", "1.5"]
 const model_sheets = 6

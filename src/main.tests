@@ -997,6 +997,22 @@ test "soak follows a variant that fits though another doesn't, even on the last 
   })
 }
 
+test "soak answers just as it would if the named variant were alone in the file" with scenarios {
+  // At 2 pt, a row of 73 cells is 146 pt wide, which is too large.
+  widths: List<Size> = [each(1, 73), each(1, 73), each(1, 73)]
+  drawings = List.filled_by(3, i => "letter o v{i}\n{"#".repeat(widths[i])}\n")
+  with_tool(() => {
+    write_file("all", "em 1\n{drawings.join("")}")
+    for i, drawing in drawings {
+      write_file("one", "em 1\n{drawing}")
+      request = "o v{i} 2 --stock book --sheets 1"
+      alone = run_command("soak one {request}")
+      expect alone.exit_code == if widths[i] == 1 { 0 } else { 2 }
+      expect run_command("soak all {request}") == alone
+    }
+  })
+}
+
 // The plain version of compare below works from what rank prints, and counts the sizes survived.
 const model_sizes = ["4", "3", "2", "1.5"]
 const model_sheets = 6

@@ -28,7 +28,7 @@
 
 ## Other rules
 - A letter may be at most 144 pt wide or tall as printed, since memory grows with its area. A larger
-  one is refused before anything is printed.
+  one is refused before anything is printed. For `soak`, only the variant that's named has to fit.
 - A size is above 0 and has at most two decimals. Sizes may come in any order, and repeats are dropped.
   Several `--sizes` add up, and the usual sizes apply only if there's none.
 - An `em` is from 1 to 16,384, and a later `em` line applies to the grids after it.

@@ -123,11 +123,11 @@ fn find_variant(letter: Letter, name: Str) -> Variant {
     else fail Refusal { message: "{letter.name} has no variant {name}" }
 }
 
-fn check_fit(letter: Letter, size: Points) {
-  for variant in letter.variants {
+fn check_fit(letter: Str, variants: [Variant], size: Points) {
+  for variant in variants {
     if press.fits(variant, size) { continue }
     fail Refusal {
-      message: "at {press.size_text(size)} pt, {letter.name} {variant.name} is over {press.longest_side_points} pt across, which is too large to simulate",
+      message: "at {press.size_text(size)} pt, {letter} {variant.name} is over {press.longest_side_points} pt across, which is too large to simulate",
     }
   }
 }
@@ -148,7 +148,7 @@ fn Survey.sizes(self) -> Sizes {
 fn Survey.chosen_letters(self, all: [Letter]) -> List<Letter> {
   chosen = if @letters.is_empty() { all } else { @letters.map(name => find_letter(all, name)) }
   largest = @sizes().largest_first[0]
-  for letter in chosen { check_fit(letter, largest) }
+  for letter in chosen { check_fit(letter.name, letter.variants, largest) }
   chosen
 }
 
@@ -221,15 +221,14 @@ fn run(options: Options) {
     :count(file) => io.write_stdout(report.counts(read_letters(file)))
     :show(file, name, size) => {
       letter = find_letter(read_letters(file), name)
-      check_fit(letter, size)
+      check_fit(letter.name, letter.variants, size)
       io.write_stdout(views.printed_shapes(letter, size, options.papers()))
     }
     :soak(file, name, variant, size) => {
       letter = find_letter(read_letters(file), name)
-      check_fit(letter, size)
-      io.write_stdout(
-        views.soaking(letter.name, find_variant(letter, variant), size, options.papers())
-      )
+      named = find_variant(letter, variant)
+      check_fit(letter.name, [named], size)
+      io.write_stdout(views.soaking(letter.name, named, size, options.papers()))
     }
     :rank(file, survey, own) => rank(file, survey, own, options.papers())
     :compare(file, survey, own) => compare(file, survey, own, options.papers())

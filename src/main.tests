@@ -1013,6 +1013,18 @@ test "soak answers just as it would if the named variant were alone in the file"
   })
 }
 
+test "a command whose last paper is beyond the reach of --seed is refused" with scenarios {
+  with_tool(() => {
+    for request in [
+      "compare rings --seed 4294967277 --sizes 6",
+      "rank rings --seed 4294967295 --sheets 2",
+    ] {
+      refusal = run_command(request)
+      expect refusal.exit_code == 2 and refusal.stdout == "" and refusal.stderr.contains("--seed")
+    }
+  })
+}
+
 // The plain version of compare below works from what rank prints, and counts the sizes survived.
 const model_sizes = ["4", "3", "2", "1.5"]
 const model_sheets = 6

@@ -86,11 +86,15 @@ spec fn are_in_order(papers: [Paper]) -> Bool {
 }
 
 fn Options.papers(self) -> List<Paper> {
+  proved require @command is not :count(..)
   claim every paper: Paper { result.has(paper) == @asks_for(paper) }
   claim are_in_order(result)
 
   // With no papers, every size would pass.
   claim result.size > 0
+
+  // `--seed` can name each of them, so any paper in a report can be looked at.
+  claim every paper in result { u32.of(paper.seed) is not none }
 
   var papers = List<Paper>()
   for position, stock in Stock.all {

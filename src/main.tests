@@ -1025,6 +1025,25 @@ test "a command whose last paper is beyond the reach of --seed is refused" with 
   })
 }
 
+test "each command goes up to the last seed and no further, but count needs no paper"
+    with scenarios {
+  (command, usual_sheets) = each(
+    ("rank rings --sizes 0.5", 3),
+    ("compare rings --sizes 0.5", 20),
+    ("show rings o 0.5", 3),
+    ("soak rings o open 0.5", 3),
+  )
+  (option, sheets) = each(("", usual_sheets), ("--sheets 2", 2), ("--sheets 25", 25))
+  highest = 4_294_967_295 - (sheets - 1)
+  with_tool(() => {
+    allowed = run_command("{command} --stock book {option} --seed {highest}")
+    expect allowed.exit_code == 0 and allowed.stdout.contains(" 4294967295\n")
+    refusal = run_command("{command} --stock book {option} --seed {highest + 1}")
+    expect refusal.exit_code == 2 and refusal.stdout == "" and refusal.stderr.contains("--seed")
+    expect run_command("count rings {option} --seed {highest + 1}") == run_command("count rings")
+  })
+}
+
 // The plain version of compare below works from what rank prints, and counts the sizes survived.
 const model_sizes = ["4", "3", "2", "1.5"]
 const model_sheets = 6

@@ -25,12 +25,14 @@
 12. `rank` always notes a variant that `compare` would leave out against the letter's first.
 13. Every size that's asked for is tested.
 14. Marks in different holes are never one gap.
+15. Any paper that a report names can be looked at, with `--stock` and `--seed`.
 
 ## Other rules
 - A letter may be at most 144 pt wide or tall as printed, since memory grows with its area. A larger
   one is refused before anything is printed. For `soak`, only the variant that's named has to fit.
 - A size is above 0 and has at most two decimals. Sizes may come in any order, and repeats are dropped.
   Several `--sizes` add up, and the usual sizes apply only if there's none.
+- Every command but `count` is refused, naming `--seed`, if its last seed would be above 4294967295.
 - An `em` is from 1 to 16,384, and a later `em` line applies to the grids after it.
 - A grid's rows are all indented alike, and a blank line ends it. A row that breaks either rule is
   refused. A comment line whose first word after `//` is `letter` counts as a blank line. Other

@@ -51,7 +51,8 @@ below it are refused unless you comment them out too.
 
 - **Paper.** There are three stocks: `coated`, `book` and `newsprint`. Each is tested with three
   seeds, or twenty in `compare`, unless you give `--stock`, `--sheets` or `--seed`. To look at the
-  paper that a report calls "newsprint 2", add `--stock newsprint --seed 2 --sheets 1`.
+  paper that a report calls "newsprint 2", add `--stock newsprint --seed 2 --sheets 1`. Seeds end at
+  4294967295, and a command whose sheets would go past that is refused.
 - **Sizes.** `rank` and `compare` try 13 sizes from 12 pt to 3, unless you give `--sizes`. If you
   give it more than once, the lists add up.
 - **Ink.** The paper is divided into cells of about 0.02 mm. In each of 64 steps, wet ink seeps
@@ -133,7 +134,8 @@ were tried, so a letter that survives to 5.5 pt may still fail at a larger size 
   "Touching". Marks in different holes are never one gap. That every mark is in a gap, and that
   marks which should join do, is only tested.
 - **Papers.** Every command that prints a letter tests it on just the papers that were asked for,
-  each once, and on at least one.
+  each once, and on at least one. None has a seed that's too large for `--seed`. That a command is
+  refused for its seeds only if they go past the last is only tested.
 - **Sizes.** `rank` and `compare` try just the sizes in all your `--sizes` lists, or the usual ones
   if there's no list. Reading each list is only tested.
 - **Passing.** A variant never passes a size if its print on any of those papers changes either

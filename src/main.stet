@@ -71,6 +71,10 @@ fn Options.sheet_count(self) -> Sheets {
   @sheets else if @command is :compare(..) { 20 } else { 3 }
 }
 
+const highest_seed = 4_294_967_295  // The most that `--seed` takes.
+
+fn Options.last_seed(self) -> Int { Int(@seed) + @sheet_count() - 1 }
+
 // If the command names no stock, it asks for all of them.
 spec fn Options.asks_for(self, paper: Paper) -> Bool {
   (@stocks.size == 0 or @stocks.has(paper.stock)) and @seed <= paper.seed < @seed + @sheet_count()
@@ -86,7 +90,7 @@ spec fn are_in_order(papers: [Paper]) -> Bool {
 }
 
 fn Options.papers(self) -> List<Paper> {
-  proved require @command is not :count(..)
+  proved require @last_seed() <= highest_seed
   claim every paper: Paper { result.has(paper) == @asks_for(paper) }
   claim are_in_order(result)
 
@@ -220,6 +224,12 @@ fn run(options: Options) {
   claim before comparisons.compare(_, _, _, papers) { papers == options.papers() }
   claim before views.printed_shapes(_, _, papers) { papers == options.papers() }
   claim before views.soaking(_, _, _, papers) { papers == options.papers() }
+
+  if options.command is not :count(..) and options.last_seed() > highest_seed {
+    fail Refusal {
+      message: "--seed is too large: the last paper would be {options.last_seed()}, and seeds end at {highest_seed}",
+    }
+  }
 
   match options.command {
     :count(file) => io.write_stdout(report.counts(read_letters(file)))

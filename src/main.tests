@@ -88,7 +88,7 @@ test "rank tries three papers of every stock, or else just those asked for" with
       "coated 1 to 3, newsprint 1 to 3",
       "0/6",
     ),
-    ("--stock book --seed 4294967295 --sheets 2", "book 4294967295 to 4294967296", "0/2"),
+    ("--stock book --seed 4294967294 --sheets 2", "book 4294967294 to 4294967295", "0/2"),
   )
   with_tool(() => {
     output = run_command("rank rings --sizes 0.5 --no-pictures {options}").stdout

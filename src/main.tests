@@ -1044,6 +1044,14 @@ test "each command goes up to the last seed and no further, but count needs no p
   })
 }
 
+test "the range that's given for --sheets is the one that it takes" with scenarios {
+  with_tool(() => {
+    refusal = run_command("rank rings --sheets={each(-1, 65_536, 1_000_000)}")
+    expect refusal == refused("--sheets: must be from 1 to 65535 (see --help)")
+    expect run_command("count rings --sheets {each(1, 65_535)}").exit_code == 0
+  })
+}
+
 // The plain version of compare below works from what rank prints, and counts the sizes survived.
 const model_sizes = ["4", "3", "2", "1.5"]
 const model_sheets = 6

@@ -47,7 +47,8 @@ data CompareOptions {
   prefer: Text?,
 }
 
-type Sheets = u16 where it >= 1, "has to be at least 1"
+type Sheets = Int
+  where it != 0, "has to be at least 1", 1 <= it <= 65_535, "must be from 1 to 65535"
 
 Options is cli.Cli {
   stocks as "--stock", sheets as "--sheets N", seed as "--seed N", command as "COMMAND"
@@ -103,7 +104,7 @@ fn Options.papers(self) -> List<Paper> {
   var papers = List<Paper>()
   for position, stock in Stock.all {
     if not @stocks.is_empty() and not @stocks.has(stock) { continue }
-    for sheet in 0..Int(@sheet_count()) {
+    for sheet in 0..@sheet_count() {
       invariant every paper: Paper {
         papers.has(paper)
           == (@asks_for(paper)

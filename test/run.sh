@@ -39,6 +39,8 @@ if [ -w /dev/full ]; then
   expect_exit 3 sh -c '"$PROGRAM" rank letters > /dev/full'
   expect_text err 'the output is incomplete'
   expect_exit 3 sh -c '"$PROGRAM" compare letters > /dev/full'
+  expect_exit 3 sh -c '"$PROGRAM" --help > /dev/full'
+  expect_text err 'the output is incomplete'
 fi
 
 expect_exit 2 "$PROGRAM" count missing

@@ -35,13 +35,16 @@ for letter in m e ñ; do expect_text out "== $letter:"; done
 grep -A 3 '^    rank  variant' "$project/README.md" | cut -c 5- > table
 grep -m 1 -A 3 '^rank  variant' out | diff table -
 
-if [ -w /dev/full ]; then
-  expect_exit 3 sh -c '"$PROGRAM" rank letters > /dev/full'
+# Whatever is being printed, output that's lost gives the same exit code.
+for request in 'count letters' 'rank letters' 'compare letters' 'show letters o 4' \
+  'soak letters o plain 4' --help -h help 'help rank' 'soak --help'; do
+  expect_exit 3 sh -c "\"\$PROGRAM\" $request >&-"
   expect_text err 'the output is incomplete'
-  expect_exit 3 sh -c '"$PROGRAM" compare letters > /dev/full'
-  expect_exit 3 sh -c '"$PROGRAM" --help > /dev/full'
-  expect_text err 'the output is incomplete'
-fi
+  if [ -w /dev/full ]; then
+    expect_exit 3 sh -c "\"\$PROGRAM\" $request > /dev/full"
+    expect_text err 'the output is incomplete'
+  fi
+done
 
 expect_exit 2 "$PROGRAM" count missing
 expect_text err 'no such file or folder'

@@ -67,4 +67,4 @@
   named last, in the file's order.
 - Names are compared in Unicode's composed form, so both spellings of ñ match. Case matters.
 - The exit code is 0 even if variants fail, 2 for a mistake in the command or the file, and 3 if
-  output was lost.
+  output was lost, even the help.

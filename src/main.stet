@@ -250,12 +250,25 @@ fn run(options: Options) {
   }
 }
 
+fn report_lost_output(e: io.Error) -> u8 {
+  io.report(3, "inkspread: the output is incomplete: {e}")
+}
+
+// The library would print the help itself, but then it chooses the exit code if that's lost.
+fn print_help(lines: [LogLine]) -> u8 {
+  io.write_stdout(lines.map(line => "{line}\n").join("")) catch e { return report_lost_output(e) }
+  0
+}
+
 fn main() -> u8 {
-  options = cli.read<Options>("inkspread") catch e { return cli.report(e) }
+  options = cli.read<Options>("inkspread", prints_help: false) catch e {
+    return if e.reason is :help { print_help(e.help) } else { cli.report(e) }
+  }
+
   run(options) catch failure {
     return match failure {
       Refusal(refusal) => io.report(2, "inkspread: {system.unquoted_line(refusal.message)}")
-      io.Error(e) => io.report(3, "inkspread: the output is incomplete: {e}")
+      io.Error(e) => report_lost_output(e)
     }
   }
 

@@ -1,10 +1,7 @@
 # Notes
 
 ## Open questions
-- **Should `--prefer` take a variant that hurts on some stock, or isn't compared?** It doesn't. The
-  ticket says that a letter with a variant of that name takes it, but it doesn't lift rule 8. So such
-  a letter gets its usual choice, and is named among those where the style isn't used. If every
-  letter has the variant, `--base NAME --prefer NAME` shows the font in that style regardless.
+None.
 
 ## Rules that must always hold
 1. No ink appears or vanishes: wet and dried ink total the amount applied, after every step.

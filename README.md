@@ -69,6 +69,18 @@ below it are refused unless you comment them out too.
 The stocks aren't measured from real paper, so trust the order of the variants more than the sizes.
 A lead of a single size can be the luck of the fibers, so check it with `compare`.
 
+## What the test can miss
+
+- **A narrow notch can leave a pinhole** as it fills. Counts are exact, so that fails the size, even
+  a large one. Each failure is listed only at its largest size, so the pinhole also hides the same
+  gap sealing at a smaller one. To see that, give only the smaller `--sizes`.
+- **A hole passes with one cell left,** which is about 0.02 mm, unless you mark it. Put a `+` on each
+  part of it that has to stay white.
+- **A thin stroke can vanish and still pass,** if the counts stay the same. An L that loses its foot
+  is still one piece.
+- **One mark silences the warning** for a letter's other gaps, so mark each of them. A gap inside a
+  hole, like that of the c in a ©, gets no warning at all.
+
 ## Whether a trap really helps
 
 One bad sheet can decide a rank, so `compare` goes sheet by sheet. It sets each variant against a

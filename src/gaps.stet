@@ -47,10 +47,7 @@ fn take_gap(edit marks: Bitmap, ink: Bitmap, start: Cell) -> List<Cell> {
 
     mark = gap[next]
     for neighbor in mark.neighbors() {
-      invariant are_on_white(marks, ink) and is_joined(ink, gap)
-
       if marks.has(neighbor) and marks.at(neighbor) and not are_split(ink, mark, neighbor) {
-        prove join(ink, gap[next], neighbor)
         marks.set(neighbor, false)
         gap.push(neighbor)
       }

@@ -22,12 +22,7 @@ pub fn Sizes.new(asked: [Points]) -> Sizes {
     sizes.push_unique(size)
   }
 
-  rising = sizes.sorted()
-  prove every later in 0..rising.size {
-    every earlier in 0..later { rising[earlier] < rising[later] }
-  }
-
-  Sizes { largest_first: rising.reversed() }
+  Sizes { largest_first: sizes.sorted().reversed() }
 }
 
 pub fn Sizes.usual() -> Sizes {

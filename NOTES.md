@@ -1,7 +1,9 @@
 # Notes
 
 ## Open questions
-None.
+- **Should "fewer marked gaps" be left out when two variants mark the same cells?** It isn't. If a
+  notch takes away the ink between two marks that meet at a corner, they become one gap. `rank` then
+  says that this variant's test may be easier, though it's the same test. No rank changes.
 
 ## Rules that must always hold
 1. No ink appears or vanishes: wet and dried ink total the amount applied, after every step.

@@ -1,6 +1,6 @@
 import random
 import ./grid
-import ./pictures { variant }
+import ./helpers { variant }
 import ./tallies { Verdict }
 
 fn score_named(name: Str) -> Score {

@@ -1,6 +1,6 @@
 import random
 import ./paper { Paper }
-import ./pictures { picture, variant }
+import ./helpers { fault, picture, variant }
 
 // Inspects a made-up print, whose cells are the same size as the drawing's.
 fn outcome_of(drawing: Variant, shape: Bitmap) -> Outcome {
@@ -16,8 +16,6 @@ fn outcome_of(drawing: Variant, shape: Bitmap) -> Outcome {
 fn faults_of(drawing: Str, shape: Str) -> List<Fault> {
   outcome_of(variant(18, drawing), picture(shape)).faults
 }
-
-fn fault(damage: Damage, x: Int, y: Int) -> Fault { Fault { damage, at: Cell { x, y } } }
 
 test "a print that's only bolder has no faults" {
   expect faults_of("####. #..#. ####. ..... #....", "##### ##.## ##### ..... ###..") == []

@@ -1,4 +1,4 @@
-import ./pictures { variant }
+import ./helpers { variant }
 
 fn choices_of(sizes: [Points?]) -> List<Choice> {
   List.filled_by(sizes.size, i => Choice {

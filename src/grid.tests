@@ -1,4 +1,4 @@
-import ./pictures { picture }
+import ./helpers { picture }
 
 fn sees(shape: Str, a: Cell, b: Cell) -> Bool { is_white_between(picture(shape), a, b) }
 

@@ -1,5 +1,5 @@
 import random
-import ./pictures { picture }
+import ./helpers { picture }
 
 test "groups the variants by letter, each with its own em" {
   text = "// A comment\nem 8\n\nletter m plain\n###\n#+#\nletter i plain\n#\nem 9\nletter m deep  traps\n.#\n"
@@ -220,7 +220,7 @@ test "gaps agree with a plain version, start at their top left and stay in one h
     }
   }
 
-  drawing = pictures.variant(8, rows.join(" "))
+  drawing = helpers.variant(8, rows.join(" "))
   expect drawing.gaps.map(gap => in_reading_order(gap)) == plain_gaps(marks, drawing.ink)
   drawn = regions.find(drawing.ink)
   for gap in drawing.gaps {

@@ -1,4 +1,4 @@
-import ./pictures { picture, variant }
+import ./helpers { picture, variant }
 
 const marked_n = "#### #++# #..#"
 

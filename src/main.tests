@@ -1,6 +1,7 @@
 // These tests run the real main on a simulated machine.
 import random
 import server/scenarios { CommandResult, run_command, write_file }
+import ./helpers { ring_lines }
 
 const sample: [u8] = embed "../examples/letters.txt"
 
@@ -108,13 +109,6 @@ test "many sheets pass or fail together just as they do one at a time" with scen
     expect spoiled == [2, 5, 8]
     expect has_row(run_command("{command} --sheets 8").stdout, ["2", "tight", "no", "size", "5/8"])
   })
-}
-
-// A variant of o, whose square hole has this width.
-fn ring_lines(name: Str, width: Size) -> Text {
-  wall = "#".repeat(width + 4) + "\n"
-  middle = "##{".".repeat(width)}##\n"
-  "letter o {name}\n{wall.repeat(2)}{middle.repeat(width)}{wall.repeat(2)}"
 }
 
 test "rank lists many variants best first, and equals in the file's order" with scenarios {

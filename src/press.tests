@@ -1,7 +1,7 @@
 import random
 import ./letters { Em }
 import ./paper { Stock }
-import ./pictures { variant }
+import ./helpers { variant }
 
 const newsprint = Paper { stock: :newsprint, seed: 1 }
 

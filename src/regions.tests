@@ -1,5 +1,5 @@
 import random
-import ./pictures { picture }
+import ./helpers { picture }
 
 fn counts_of(text: Str) -> Text { "{find(picture(text)).counts()}" }
 

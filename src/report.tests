@@ -1,8 +1,7 @@
 import random
 import ./faults { Damage, Outcome }
-import ./grid { Cell }
 import ./letters { Variant }
-import ./pictures { variant }
+import ./helpers { fault, variant }
 import ./press { Hundredths, Points }
 import ./regions { Counts }
 
@@ -26,8 +25,6 @@ test "each printed rank is one more than the number that survive smaller" (sizes
       == "{first_equal + 1} v{index} {if size == 0 { "no size" } else { "{size} pt" }}"
   }
 }
-
-fn fault(damage: Damage, x: Int, y: Int) -> Fault { Fault { damage, at: Cell { x, y } } }
 
 // A made-up trial, with these faults on each paper.
 fn trial_with(size: Points, faults_by_paper: [List<Fault>]) -> Trial {

@@ -1,5 +1,5 @@
 import random
-import ./pictures { picture }
+import ./helpers { picture }
 
 fn panel(caption: Str, shape: Str) -> Panel {
   Panel { captions: [caption], picture: picture(shape) }

@@ -1,7 +1,6 @@
 import ./faults { Fault }
-import ./grid
 import ./paper { Stock }
-import ./pictures { variant }
+import ./helpers { ring_lines, variant }
 
 const ring = Counts { pieces: 1, holes: 1 }
 const sound = Outcome { counts: ring, faults: [] }
@@ -53,18 +52,10 @@ test "a wider hole survives smaller, and a copy of a variant does exactly as wel
   expect scores[1].trials == scores[2].trials
 }
 
-// A square ring with a hole of this width, and walls that are two cells thick.
-fn ring_with_hole(width: Size) -> Variant {
-  ink = grid.filled_by(width + 4, width + 4, cell => {
-    not (2 <= cell.x < width + 2 and 2 <= cell.y < width + 2)
-  })
-
-  Variant { name: "{width}", em: 20, ink, gaps: [] }
-}
-
 test "each of many variants is scored on its own drawing, and on every paper" {
   widths: List<Size> = [2, 9, 1, 4, 5, 3]
-  variants = widths.map(width => ring_with_hole(width))
+  rings = widths.map(width => ring_lines("{width}", width))
+  variants = letters.parse("em 20\n{rings.join("")}")[0].variants
   sizes: List<Points> = [6, 4, 3, 2, 1.5]
   papers = List.filled_by(5, seed => Paper { stock: Stock.all[seed % 3], seed })
   scores = score(Letter { name: "o", variants }, sizes, papers)

@@ -1,0 +1,25 @@
+// Drawings and faults that the tests of several modules make up. There are no tests here.
+import ./faults { Damage, Fault }
+import ./grid { Bitmap, Cell }
+import ./letters { Em, Variant }
+
+// Reads a picture whose rows are separated by spaces, such as "### #.# ###".
+pub fn picture(text: Str) -> Bitmap {
+  rows = text.words().list()
+  grid.filled_by(rows[0].size, rows.size, cell => rows[cell.y][cell.x] == '#')
+}
+
+// Reads a drawing in the same form, which may also have marks.
+pub fn variant(em: Em, text: Str) -> Variant {
+  letters.parse("em {em}\nletter x plain\n{text.replace(" ", "\n")}")[0].variants[0]
+}
+
+// A variant of o as it's written in a file. Its square hole has this width, and its walls are two
+// cells thick.
+pub fn ring_lines(name: Str, width: Size) -> Text {
+  wall = "#".repeat(width + 4) + "\n"
+  middle = "##{".".repeat(width)}##\n"
+  "letter o {name}\n{wall.repeat(2)}{middle.repeat(width)}{wall.repeat(2)}"
+}
+
+pub fn fault(damage: Damage, x: Int, y: Int) -> Fault { Fault { damage, at: Cell { x, y } } }

@@ -35,7 +35,7 @@ test "names and places each kind of damage" {
   expect faults_of("### ### ###", "### #.# ###") == [Fault { damage: :new_hole, at: none }]
 }
 
-test "marks that touch are one gap, which fills if any of them does" {
+test "marks that join are one gap, which fills if any of them does" {
   drawing = "####### #++#++# #..#..#"
   expect faults_of(drawing, "####### #.##..# #..#..#") == [fault(:gap_fills, 1, 1)]
   expect faults_of(drawing, "####### ####### #..#..#")

@@ -82,7 +82,7 @@ pub fn fault_text(fault: Fault) -> Text {
 }
 
 // Returns a row for each thing that goes wrong, at the largest size where it does.
-fn event_rows(score: Score, papers: [Paper]) -> List<List<Text>> {
+pub fn failure_rows(score: Score, papers: [Paper]) -> List<List<Text>> {
   var rows = List<List<Text>>()
   drawing = score.variant.ink
   for event in first_events(score.trials, drawing) {
@@ -160,7 +160,7 @@ pub fn ranking(letter: Letter, scores: [Score], papers: [Paper]) -> Text {
   title =
     "\n== {letter.name}: {regions.find(letter.variants[0].ink).counts()} ==\n{cautions(letter)}"
   var sections: List<Text> = [title, ranking_table(scores)]
-  events = scores.flat_map(score => event_rows(score, papers))
+  events = scores.flat_map(score => failure_rows(score, papers))
   if not events.is_empty() {
     sections.push(unicode.format_table(events, [:left, :right, :left]))
   }

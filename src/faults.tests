@@ -1,6 +1,6 @@
 import random
-import ./paper { Paper }
 import ./helpers { fault, picture, variant }
+import ./paper { Paper }
 
 // Inspects a made-up print, whose cells are the same size as the drawing's.
 fn outcome_of(drawing: Variant, shape: Bitmap) -> Outcome {

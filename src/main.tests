@@ -5,17 +5,12 @@ import ./helpers { ring_lines }
 
 const sample: [u8] = embed "../examples/letters.txt"
 
-// A bar with nothing to lose, a variant that's cut in two, and a hairline that's too thin to print.
-const odd_letters =
-  "em 20\nletter l bar\n#\n#\n#\nletter l cut\n#\n.\n#\nem 2000\nletter l hair\n#\n"
-
 const rings = "em 10\nletter o tight\n###\n#.#\n###\nletter o open\n####\n#..#\n#..#\n####\n"
 
 fn with_tool(scene: fn()) {
   files: [(Str, [u8])] = [
     ("letters", sample),
     ("rings", rings),
-    ("odd", odd_letters),
     ("bad", "em 8\nletter a b\n##\n#\n"),
   ]
   scenarios.run(main, autostart: false, files: files, scene)
@@ -25,8 +20,17 @@ fn refused(message: Str) -> CommandResult {
   CommandResult { exit_code: 2, stderr: "inkspread: {message}\n" }
 }
 
-fn has_row(output: Str, words: [Str]) -> Bool {
-  output.lines().any(line => line.words().list() == words)
+// Returns the lines with one space between words, which takes the padding out of a table.
+fn unpadded_lines(output: Str) -> List<Text> {
+  output.lines().map(line => line.words().list().join(" "))
+}
+
+// Runs a command, with `file` saved under the name "font", and checks all that it prints.
+fn expect_output(file: [u8], command: Str, expected: Str) {
+  with_tool(() => {
+    write_file("font", file)
+    expect run_command(command) == CommandResult { stdout: expected }
+  })
 }
 
 test "count lists every variant" with scenarios {
@@ -43,9 +47,7 @@ test "count lists every variant" with scenarios {
     ñ       deep          2      0     1
 
     """
-  with_tool(() => {
-    expect run_command("count letters") == CommandResult { stdout: expected }
-  })
+  expect_output(sample, "count font", expected)
 }
 
 test "a file that's missing or wrong is refused" with scenarios {
@@ -73,15 +75,12 @@ test "rank says when each accent fuses, and puts the deep traps first" with scen
     notched  5 pt  an accent or other piece fuses (row 1, column 5), on newsprint 2
 
     """
-  with_tool(() => {
-    command =
-      "rank letters --letter n\u{303} --sizes 4,7,5 --stock newsprint --sheets 2 --no-pictures"
-    expect run_command(command) == CommandResult { stdout: expected }
-  })
+  command = "rank font --letter n\u{303} --sizes 4,7,5 --stock newsprint --sheets 2 --no-pictures"
+  expect_output(sample, command, expected)
 }
 
 test "rank tries three papers of every stock, or else just those asked for" with scenarios {
-  (options, listed, verdict) = each(
+  (options, listed, sound_prints) = each(
     ("", "coated 1 to 3, book 1 to 3, newsprint 1 to 3", "0/9"),
     ("--sheets 12", "coated 1 to 12, book 1 to 12, newsprint 1 to 12", "0/36"),
     (
@@ -94,7 +93,7 @@ test "rank tries three papers of every stock, or else just those asked for" with
   with_tool(() => {
     output = run_command("rank rings --sizes 0.5 --no-pictures {options}").stdout
     expect output.starts_with("Test papers: {listed}\n")
-    expect has_row(output, ["1", "tight", "no", "size", verdict])
+    expect unpadded_lines(output).has("1 tight no size {sound_prints}")
   })
 }
 
@@ -107,7 +106,7 @@ test "many sheets pass or fail together just as they do one at a time" with scen
     })
 
     expect spoiled == [2, 5, 8]
-    expect has_row(run_command("{command} --sheets 8").stdout, ["2", "tight", "no", "size", "5/8"])
+    expect unpadded_lines(run_command("{command} --sheets 8").stdout).has("2 tight no size 5/8")
   })
 }
 
@@ -160,6 +159,9 @@ test "two holes, or two accents, are each reported at their own size" with scena
 }
 
 test "rank warns of drawings whose ranks may mislead" with scenarios {
+  // A bar with nothing to lose, a variant that's cut in two, and a hairline that's too thin to
+  // print.
+  file = "em 20\nletter l bar\n#\n#\n#\nletter l cut\n#\n.\n#\nem 2000\nletter l hair\n#\n"
   expected = """
     Test papers: book 7
     A size is ok if every paper keeps the shape. Otherwise it shows how many did.
@@ -176,10 +178,8 @@ test "rank warns of drawings whose ranks may mislead" with scenarios {
     hair  12 pt  a piece vanishes (row 1, column 1), on book 7
 
     """
-  with_tool(() => {
-    command = "rank odd --sizes 12,9 --stock book --sheets 1 --seed 7 --no-pictures"
-    expect run_command(command) == CommandResult { stdout: expected }
-  })
+  command = "rank font --sizes 12,9 --stock book --sheets 1 --seed 7 --no-pictures"
+  expect_output(file, command, expected)
 }
 
 test "a request that can't be met is refused before anything is printed" with scenarios {
@@ -288,7 +288,7 @@ test "rank warns that the gap under a tilde's n could fill unnoticed" with scena
 
     // At this size, it prints as two blots.
     output = run_command("rank slit --sizes 4 --no-pictures").stdout
-    expect has_row(output, ["1", "slit", "4", "pt", "ok"])
+    expect unpadded_lines(output).has("1 slit 4 pt ok")
     expect output.contains(
       "Note: slit could pass with its gaps filled. Mark them with + to test them.\n"
     )
@@ -302,8 +302,8 @@ test "rank warns when a variant wins by leaving a gap unmarked" with scenarios {
   with_tool(() => {
     write_file("twins", "em 40\n{both}{one}")
     output = run_command("rank twins --sizes 5 --stock newsprint --no-pictures").stdout
-    expect has_row(output, ["1", "one", "5", "pt", "ok"])
-    expect has_row(output, ["2", "both", "no", "size", "0/3"])
+    expect unpadded_lines(output).has("1 one 5 pt ok")
+    expect unpadded_lines(output).has("2 both no size 0/3")
     expect output.contains(
       "Note: one has fewer marked gaps than both, so its test may be easier.\n"
     )
@@ -366,7 +366,7 @@ test "compare counts the sheets that a variant wins, and swapping the base swaps
   with_tool(() => {
     output =
       run_command("compare rings --base {base} --stock newsprint --sheets 5 --sizes 3").stdout
-    expect has_row(output, row.words().list())
+    expect unpadded_lines(output).has(row)
   })
 }
 
@@ -398,13 +398,6 @@ const solid_row = "##########"
 const plain_o = grid_lines("o plain", [(3, solid_row), (4, "###....###"), (3, solid_row)])
 const open_o = grid_lines("o open", [(2, solid_row), (6, "##......##"), (2, solid_row)])
 
-fn expect_comparison(file: [u8], options: Str, expected: Str) {
-  with_tool(() => {
-    write_file("font", file)
-    expect run_command("compare font {options}") == CommandResult { stdout: expected }
-  })
-}
-
 test "compare keeps a named base that the other variants can't match" with scenarios {
   expected = """
     Test papers: newsprint 7 to 12
@@ -420,9 +413,9 @@ test "compare keeps a named base that the other variants can't match" with scena
     The font survives to 4.5 pt, held back by ñ.
 
     """
-  expect_comparison(
+  expect_output(
     sample,
-    "--letter ñ --base deep --stock newsprint --sheets 6 --seed 7",
+    "compare font --letter ñ --base deep --stock newsprint --sheets 6 --seed 7",
     expected,
   )
 }
@@ -441,7 +434,7 @@ test "four wins out of four could be luck" with scenarios {
     The font survives to 6.5 pt, held back by o.
 
     """
-  expect_comparison("em 60\n{plain_o}{open_o}", "--stock book --sheets 4", expected)
+  expect_output("em 60\n{plain_o}{open_o}", "compare font --stock book --sheets 4", expected)
 }
 
 test "five wins help, and of equals the first with the fewest changes is chosen" with scenarios {
@@ -464,9 +457,9 @@ test "five wins help, and of equals the first with the fewest changes is chosen"
     The font survives to 4 pt, held back by o.
 
     """
-  expect_comparison(
+  expect_output(
     "em 60\n{plain_o}{rounded}{open_o}{padded}",
-    "--stock book --sheets 5 --sizes 9,6,4,3",
+    "compare font --stock book --sheets 5 --sizes 9,6,4,3",
     expected,
   )
 }
@@ -490,7 +483,7 @@ test "a variant that hurts on one stock isn't chosen, though it helps on two" wi
     The font survives to 5 pt, held back by l.
 
     """
-  expect_comparison("em 100\n{plain}{hairline}", "--sheets 6", expected)
+  expect_output("em 100\n{plain}{hairline}", "compare font --sheets 6", expected)
 }
 
 test "only fair rivals are compared, and a font that passes every size isn't held back"
@@ -532,7 +525,7 @@ test "only fair rivals are compared, and a font that passes every size isn't hel
     Open gaps are untested in n.
 
     """
-  expect_comparison(drawings.join(""), "--stock coated --sheets 5 --sizes 9,6", expected)
+  expect_output(drawings.join(""), "compare font --stock coated --sheets 5 --sizes 9,6", expected)
 }
 
 test "letters that survive no size come first, and hold the font back" with scenarios {
@@ -557,9 +550,9 @@ test "letters that survive no size come first, and hold the font back" with scen
     The font survives to no size, held back by o, b.
 
     """
-  expect_comparison(
+  expect_output(
     drawings.join(""),
-    "--letter b --letter l --letter o --letter b --sheets 1 --sizes 6,4",
+    "compare font --letter b --letter l --letter o --letter b --sheets 1 --sizes 6,4",
     expected,
   )
 }
@@ -594,9 +587,9 @@ test "a preferred name matches in either spelling, and may be a letter's only va
     The font survives to 10 pt.
 
     """
-  expect_comparison(
+  expect_output(
     "em 10\n{drawings.join("")}",
-    "--letter l --letter i --sheets 2 --sizes 12,10 --prefer pequen\u{303}a",
+    "compare font --letter l --letter i --sheets 2 --sizes 12,10 --prefer pequen\u{303}a",
     expected,
   )
 }
@@ -633,9 +626,9 @@ test "the letters that lack the style are named, and open gaps follow the choice
     Open gaps are untested in n.
 
     """
-  expect_comparison(
+  expect_output(
     "em 10\n{square("n plain")}{notched}{square("i plain")}",
-    "--stock coated --sheets 5 --sizes 12 --prefer notched",
+    "compare font --stock coated --sheets 5 --sizes 12 --prefer notched",
     expected,
   )
 }
@@ -708,7 +701,7 @@ test "a preferred variant is chosen though it doesn't help, or another does bett
 
     """
   file = "em 40\n{from_sample("m")}{from_sample("e")}"
-  expect_comparison(file, "{ten_sheets} --prefer notched", expected)
+  expect_output(file, "compare font {ten_sheets} --prefer notched", expected)
 }
 
 test "a preferred base is kept, though other variants help" with scenarios {
@@ -721,7 +714,7 @@ test "a preferred base is kept, though other variants help" with scenarios {
     The font survives to 5.5 pt, held back by m.
 
     """
-  expect_comparison("em 40\n{from_sample("m")}", "{ten_sheets} --prefer plain", expected)
+  expect_output("em 40\n{from_sample("m")}", "compare font {ten_sheets} --prefer plain", expected)
 }
 
 test "letters without the preferred variant get their usual choice, and are named in order"
@@ -749,7 +742,7 @@ test "letters without the preferred variant get their usual choice, and are name
     "em 40\n{from_sample("m")}{from_sample("ñ plain")}{from_sample("ñ deep")}",
     "em 10\n" + grid_lines("n plain", [(2, "######"), (4, "##..##")]),
   ]
-  expect_comparison(drawings.join(""), "{ten_sheets} --prefer notched", expected)
+  expect_output(drawings.join(""), "compare font {ten_sheets} --prefer notched", expected)
 }
 
 test "a preferred variant replaces a named base" with scenarios {
@@ -767,8 +760,8 @@ test "a preferred variant replaces a named base" with scenarios {
     The font survives to 5 pt, held back by m.
 
     """
-  options = "{ten_sheets} --base notched --prefer deep"
-  expect_comparison("em 40\n{from_sample("m")}", options, expected)
+  command = "compare font {ten_sheets} --base notched --prefer deep"
+  expect_output("em 40\n{from_sample("m")}", command, expected)
 }
 
 test "rank notes each variant whose em or marks aren't the first one's" with scenarios {
@@ -805,11 +798,11 @@ test "rank notes each variant whose em or marks aren't the first one's" with sce
             5 pt  a marked gap fills (row 8, column 7), on newsprint 2
 
     """
-  with_tool(() => {
-    write_file("font", drawings.join(""))
-    expect run_command("rank font --sizes 6,5,4.5 --stock newsprint --no-pictures")
-      == CommandResult { stdout: expected }
-  })
+  expect_output(
+    drawings.join(""),
+    "rank font --sizes 6,5,4.5 --stock newsprint --no-pictures",
+    expected,
+  )
 }
 
 test "a second --sizes adds to the first" with scenarios {
@@ -823,9 +816,9 @@ test "a second --sizes adds to the first" with scenarios {
     The font survives to 5.5 pt, held back by m.
 
     """
-  expect_comparison(
+  expect_output(
     "em 40\n{from_sample("m plain")}{from_sample("e plain")}",
-    "--sizes 3,5 --sizes 6,5.5 --sizes 12,6 --sheets 3",
+    "compare font --sizes 3,5 --sizes 6,5.5 --sizes 12,6 --sheets 3",
     expected,
   )
 }
@@ -842,10 +835,8 @@ test "the sizes tried are just those asked for, however they're split among opti
   apart = lists.map(list => "--sizes {list.join(",")}").join(" ")
   request = "rings --stock newsprint --sheets 2"
   with_tool(() => {
-    expect has_row(
-      run_command("rank {request} {apart}").stdout,
-      "rank variant survives to {asked.join(" ")}".words().list(),
-    )
+    output = run_command("rank {request} {apart}").stdout
+    expect unpadded_lines(output).has("rank variant survives to {asked.join(" ")}")
     expect run_command("compare {request} {apart}")
       == run_command("compare {request} --sizes {asked.join(",")}")
   })
@@ -855,10 +846,8 @@ test "with no --sizes, the sizes tried are those that the help gives" with scena
   usual = "12,10,9,8,7,6.5,6,5.5,5,4.5,4,3.5,3"
   with_tool(() => {
     expect run_command("rank --help").stdout.contains("({usual} by default)")
-    expect has_row(
-      run_command("rank rings --stock book --sheets 1").stdout,
-      "rank variant survives to {usual.replace(",", " ")}".words().list(),
-    )
+    output = run_command("rank rings --stock book --sheets 1").stdout
+    expect unpadded_lines(output).has("rank variant survives to {usual.replace(",", " ")}")
   })
 }
 
@@ -887,10 +876,7 @@ test "a comment may follow an em or a heading, and isn't part of a name" with sc
     //      plain          2      0     0
 
     """
-  with_tool(() => {
-    write_file("font", file)
-    expect run_command("count font") == CommandResult { stdout: expected }
-  })
+  expect_output(file, "count font", expected)
 }
 
 test "the rows below a commented-out heading don't join the grid above" with scenarios {
@@ -919,10 +905,7 @@ test "the marks on the two sides of a slash each fill at their own size" with sc
                4 pt  a marked gap fills (row 3, column 3), on 2 papers, such as newsprint 2
 
     """
-  with_tool(() => {
-    write_file("zero", "em 10\n{slashed_zero}")
-    expect run_command("rank zero --no-pictures") == CommandResult { stdout: expected }
-  })
+  expect_output("em 10\n{slashed_zero}", "rank font --no-pictures", expected)
 }
 
 test "marks that meet at a corner are one gap, unless ink runs between them" with scenarios {
@@ -942,10 +925,7 @@ test "marks that meet at a corner are one gap, unless ink runs between them" wit
     x       outside       1      0     2
 
     """
-  with_tool(() => {
-    write_file("font", "em 10\n{drawings.join("")}")
-    expect run_command("count font") == CommandResult { stdout: expected }
-  })
+  expect_output("em 10\n{drawings.join("")}", "count font", expected)
 }
 
 test "soak follows a variant that fits though another doesn't, even on the last paper"
@@ -981,14 +961,11 @@ test "soak follows a variant that fits though another doesn't, even on the last 
       64           0  27,179,052  27,179,052
 
     """
-  with_tool(() => {
-    write_file(
-      "font",
-      "em 10\nletter o plain\n###\n#.#\n###\nem 1\nletter o big\n{"#".repeat(40)}\n",
-    )
-    expect run_command("soak font o plain 4 --stock coated --sheets 1 --seed 4294967295")
-      == CommandResult { stdout: expected }
-  })
+  expect_output(
+    "em 10\nletter o plain\n###\n#.#\n###\nem 1\nletter o big\n{"#".repeat(40)}\n",
+    "soak font o plain 4 --stock coated --sheets 1 --seed 4294967295",
+    expected,
+  )
 }
 
 test "soak answers just as it would if the named variant were alone in the file" with scenarios {
@@ -1096,10 +1073,6 @@ fn plain_ending(choice: Str, survived: [List<Int>]) -> List<Text> {
   least = survived.flat_map(sheets => copy sheets).min() else panic("there are sheets")
   blame = if least == model_sizes.size { "" } else { ", held back by o" }
   ["o {choice} {size_after(least)}", "The font survives to {size_after(least)}{blame}."]
-}
-
-fn unpadded_lines(output: Str) -> List<Text> {
-  output.lines().map(line => line.words().list().join(" "))
 }
 
 test "compare agrees with a plain version that ranks on one paper at a time" with scenarios {

@@ -1,7 +1,7 @@
 import random
+import ./helpers { variant }
 import ./letters { Em }
 import ./paper { Stock }
-import ./helpers { variant }
 
 const newsprint = Paper { stock: :newsprint, seed: 1 }
 

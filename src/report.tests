@@ -1,8 +1,8 @@
 import random
+import ./helpers { variant }
 import ./letters { Variant }
-import ./helpers { fault, variant }
 import ./press { Hundredths, Points }
-import ./regions { Counts }
+import ./regions
 
 // With only a few sizes, there are many ties. 0 stands for a variant that survives none.
 type Smallest = Int where 0 <= it <= 12

@@ -1,6 +1,6 @@
 import ./faults { Fault }
-import ./paper { Stock }
 import ./helpers { ring_lines, variant }
+import ./paper { Stock }
 
 const ring = Counts { pieces: 1, holes: 1 }
 const sound = Outcome { counts: ring, faults: [] }

@@ -6,7 +6,7 @@ import ./press { Points, size_text }
 import ./regions
 import ./report
 import ./screen { Panel }
-import ./sheet { Sheet, steps_to_dry }
+import ./sheet { steps_to_dry }
 import ./trials
 
 // The variants of a letter at one size, all on the paper that treats them worst.

@@ -1,13 +1,15 @@
-// These tests run the real main on a simulated machine.
+// Runs the real main on a simulated machine. The tests of each command and option are in commands/,
+// and use these helpers.
 import random
 import server/scenarios { CommandResult, run_command, write_file }
-import ./helpers { ring_lines }
-
-const sample: [u8] = embed "../examples/letters.txt"
+import ./helpers {
+  from_sample, grid_lines, open_o, plain_o, ring_lines, sample, slashed_zero, solid_row,
+}
 
 const rings = "em 10\nletter o tight\n###\n#.#\n###\nletter o open\n####\n#..#\n#..#\n####\n"
 
-fn with_tool(scene: fn()) {
+// Plays a scene on a machine that has the files "letters", "rings" and "bad".
+pub fn with_tool(scene: fn()) {
   files: [(Str, [u8])] = [
     ("letters", sample),
     ("rings", rings),
@@ -16,38 +18,21 @@ fn with_tool(scene: fn()) {
   scenarios.run(main, autostart: false, files: files, scene)
 }
 
-fn refused(message: Str) -> CommandResult {
+pub fn refused(message: Str) -> CommandResult {
   CommandResult { exit_code: 2, stderr: "inkspread: {message}\n" }
 }
 
 // Returns the lines with one space between words, which takes the padding out of a table.
-fn unpadded_lines(output: Str) -> List<Text> {
+pub fn unpadded_lines(output: Str) -> List<Text> {
   output.lines().map(line => line.words().list().join(" "))
 }
 
 // Runs a command, with `file` saved under the name "font", and checks all that it prints.
-fn expect_output(file: [u8], command: Str, expected: Str) {
+pub fn expect_output(file: [u8], command: Str, expected: Str) {
   with_tool(() => {
     write_file("font", file)
     expect run_command(command) == CommandResult { stdout: expected }
   })
-}
-
-test "count lists every variant" with scenarios {
-  expected = """
-    letter  variant  pieces  holes  gaps
-    m       plain         1      0     2
-    m       notched       1      0     2
-    m       deep          1      0     2
-    e       plain         1      1     1
-    e       notched       1      1     1
-    e       deep          1      1     1
-    ñ       plain         2      0     1
-    ñ       notched       2      0     1
-    ñ       deep          2      0     1
-
-    """
-  expect_output(sample, "count font", expected)
 }
 
 test "a file that's missing or wrong is refused" with scenarios {
@@ -198,74 +183,6 @@ test "a request that can't be met is refused before anything is printed" with sc
   })
 }
 
-test "show sets the printed shapes side by side, and rank ends with the same view" with scenarios {
-  expected = """
-    o at 3 pt on newsprint 2
-
-    tight: fails on 2 of 2   open: passes
-    1 piece, 0 holes         1 piece, 1 hole
-     ⣠⣶⣶⣶⣿⣷⣶⣶⣤                ⣠⣶⣶⣶⣾⣷⣶⣶⣾⣶⣶⣄
-    ⢸⣿⣿⣿⣿⣿⣿⣿⣿⣿⡇              ⢸⣿⣿⣿⣿⣿⣿⣿⣿⣿⣿⣿⣿⡆
-    ⢸⣿⣿⣿⣿⣿⣿⣿⣿⣿⣧              ⢸⣿⣿⣿⣿⣿⠿⣿⣿⣿⣿⣿⣿⡇
-    ⢸⣿⣿⣿⣿⣿⣿⣿⣿⣿⣿              ⢸⣿⣿⣿⣿⣇ ⢨⣿⣿⣿⣿⣿⡇
-    ⠸⣿⣿⣿⣿⣿⣿⣿⣿⣿⠏              ⢻⣿⣿⣿⣿⣿⣿⣿⣿⣿⣿⣿⣿⡇
-      ⠉⠙⠛⠛⠛⠛⠉⠁               ⢸⣿⣿⣿⣿⣿⣿⣿⣿⣿⣿⣿⣿⠇
-                              ⠙⠛⠿⠿⠿⠿⠿⠿⠿⠿⠛⠋
-    tight: a hole closes (row 2, column 2)
-
-    """
-  with_tool(() => {
-    papers = "--stock newsprint --sheets 2"
-    expect run_command("show rings o 3 {papers}") == CommandResult { stdout: expected }
-    expect run_command("rank rings --sizes 6,3,1 {papers}").stdout.ends_with(expected)
-    expect run_command("show rings o 999").exit_code == 2
-  })
-}
-
-test "show takes the paper that spoils any variant, and gives all its faults there" with scenarios {
-  with_tool(() => {
-    write_file(
-      "eyes",
-      "em 10\nletter o one\n####\n#..#\n#..#\n####\nletter o two\n#####\n#.#.#\n#####",
-    )
-    output = run_command("show eyes o 5").stdout
-    lines = output.lines()
-    expect lines[..4] == [
-      "o at 5 pt on newsprint 2",
-      "",
-      "one: passes             two: fails on 1 of 9",
-      "1 piece, 1 hole         1 piece, 0 holes",
-    ]
-    expect lines.last_items(2)
-      == ["two: a hole closes (row 2, column 2)", "two: a hole closes (row 2, column 4)"]
-
-    expect run_command("rank eyes --sizes 5").stdout
-      .contains("Note: two is drawn with 1 piece, 2 holes, and is judged against that.")
-  })
-}
-
-test "soak shows the hole closing, and the ink totalling the same at each step" with scenarios {
-  // The ring is 8 squares of 5.4 by 5.4 cells, which is 15,288,238 units before rounding down.
-  ledger = """
-    Ink applied: 15,288,224 units
-    step         wet       dried       total
-       0  15,288,224           0  15,288,224
-       4  13,610,795   1,677,429  15,288,224
-       8  11,780,523   3,507,701  15,288,224
-      16   8,151,741   7,136,483  15,288,224
-      32   2,166,192  13,122,032  15,288,224
-      64           0  15,288,224  15,288,224
-
-    """
-  with_tool(() => {
-    output = run_command("soak rings o tight 3").stdout
-    expect output.starts_with("o tight at 3 pt on newsprint 3\n") and output.ends_with(ledger)
-    expect output.contains("\n1 piece, 1 hole   1 piece, 1 hole   1 piece, 0 holes ")
-    expect run_command("soak rings o loose 3") == refused("o has no variant loose")
-    expect run_command("soak rings o tight 999").exit_code == 2
-  })
-}
-
 test "two gaps that seal are each reported at their own size" with scenarios {
   (arch, stems) = ("#".repeat(27), "#####......#####......#####")
   feet = "#######..########...#######"
@@ -388,15 +305,6 @@ test "compare warns of the open gaps of the choices, and not of other variants" 
     expect run_command("compare open --sizes 6 --sheets 1").stdout.ends_with(expected)
   })
 }
-
-// A variant as it's written in a file, from runs of equal rows.
-fn grid_lines(heading: Str, runs: [(Size, Str)]) -> Text {
-  "letter {heading}\n" + runs.map(((count, row)) => "{row}\n".repeat(count)).join("")
-}
-
-const solid_row = "##########"
-const plain_o = grid_lines("o plain", [(3, solid_row), (4, "###....###"), (3, solid_row)])
-const open_o = grid_lines("o open", [(2, solid_row), (6, "##......##"), (2, solid_row)])
 
 test "compare keeps a named base that the other variants can't match" with scenarios {
   expected = """
@@ -668,12 +576,6 @@ test "a preferred variant that hurts or isn't compared leaves the usual choice" 
   })
 }
 
-// Returns the variants of the sample whose headings begin like this.
-fn from_sample(heading: Str) -> Text {
-  blocks = sample.utf8_lossy().split_text("\n\n").map(block => "{block}\n")
-  blocks.filter(block => block.starts_with("letter {heading}")).join("")
-}
-
 const ten_sheets = "--stock newsprint --sheets 10 --sizes 6,5.5,5,4.5,4"
 const m_against_plain = """
   Test papers: newsprint 1 to 10
@@ -851,46 +753,6 @@ test "with no --sizes, the sizes tried are those that the help gives" with scena
   })
 }
 
-test "a comment may follow an em or a heading, and isn't part of a name" with scenarios {
-  file = """
-    em 10 // cells
-    letter o deep cut // second try
-    ###
-    // the eye
-    #.#
-    ###
-    letter o a//b //old
-    ###
-    #+#
-    ###
-    letter // plain
-    // letter // first
-    #.#
-    #.#
-
-    """
-  expected = """
-    letter  variant   pieces  holes  gaps
-    o       deep cut       1      1     0
-    o       a//b           1      1     1
-    //      plain          2      0     0
-
-    """
-  expect_output(file, "count font", expected)
-}
-
-test "the rows below a commented-out heading don't join the grid above" with scenarios {
-  ring = "###\n#.#\n###\n"
-  with_tool(() => {
-    write_file("font", "em 10\nletter o plain\n{ring}// letter o notched\n{ring}")
-    refusal = run_command("count font")
-    expect refusal.exit_code == 2 and refusal.stdout == ""
-    expect refusal.stderr.starts_with("inkspread: font:7: a blank line ends a grid")
-  })
-}
-
-const slashed_zero = "letter 0 slashed\n.###.\n#...#\n#.+##\n#.#+#\n##..#\n#...#\n.###.\n"
-
 test "the marks on the two sides of a slash each fill at their own size" with scenarios {
   expected = """
     Test papers: coated 1 to 3, book 1 to 3, newsprint 1 to 3
@@ -906,82 +768,6 @@ test "the marks on the two sides of a slash each fill at their own size" with sc
 
     """
   expect_output("em 10\n{slashed_zero}", "rank font --no-pictures", expected)
-}
-
-test "marks that meet at a corner are one gap, unless ink runs between them" with scenarios {
-  drawings: List<Text> = [
-    slashed_zero,
-    "letter 0 back\n.###.\n#...#\n##+.#\n#+#.#\n#..##\n#...#\n.###.\n",
-    "letter o open\n#####\n#+..#\n#.+.#\n#..+#\n#####\n",
-    "letter o grazed\n#####\n#+#.#\n#.+.#\n#####\n",
-    "letter x outside\n#+\n+#\n",
-  ]
-  expected = """
-    letter  variant  pieces  holes  gaps
-    0       slashed       1      2     2
-    0       back          1      2     2
-    o       open          1      1     1
-    o       grazed        1      1     1
-    x       outside       1      0     2
-
-    """
-  expect_output("em 10\n{drawings.join("")}", "count font", expected)
-}
-
-test "soak follows a variant that fits though another doesn't, even on the last paper"
-    with scenarios {
-  expected = """
-    o plain at 4 pt on coated 4294967295
-
-    step 0            step 4            step 8            step 16           step 32
-    1 piece, 1 hole   1 piece, 1 hole   1 piece, 1 hole   1 piece, 1 hole   1 piece, 1 hole
-    ⣴⣿⣿⣿⣿⣿⣿⣿⣿⣿⣿⡆      ⣴⣿⣿⣿⣿⣿⣿⣿⣿⣿⣿⣆      ⣴⣿⣿⣿⣿⣿⣿⣿⣿⣿⣿⣆      ⣴⣿⣿⣿⣿⣿⣿⣿⣿⣿⣿⣦      ⣾⣿⣿⣿⣿⣿⣿⣿⣿⣿⣿⣦
-    ⣿⣿⣿⣿⣿⣿⣿⣿⣿⣿⣿⡇      ⣿⣿⣿⣿⣿⣿⣿⣿⣿⣿⣿⣿      ⣿⣿⣿⣿⣿⣿⣿⣿⣿⣿⣿⣿      ⣿⣿⣿⣿⣿⣿⣿⣿⣿⣿⣿⣿      ⣿⣿⣿⣿⣿⣿⣿⣿⣿⣿⣿⣿
-    ⣿⣿⣿⣿⡟⠉⠉⢿⣿⣿⣿⡇      ⣿⣿⣿⣿⡟⠉⠉⣿⣿⣿⣿⣿      ⣿⣿⣿⣿⡟⠉⠙⣿⣿⣿⣿⣿      ⣿⣿⣿⣿⡿⠋⠙⣿⣿⣿⣿⣿      ⣿⣿⣿⣿⣿⠋⠛⣿⣿⣿⣿⣿
-    ⣿⣿⣿⣿⣧⣄⣠⣾⣿⣿⣿⡇      ⣿⣿⣿⣿⣧⣤⣤⣿⣿⣿⣿⣿      ⣿⣿⣿⣿⣧⣤⣤⣿⣿⣿⣿⣿      ⣿⣿⣿⣿⣷⣤⣤⣿⣿⣿⣿⣿      ⣿⣿⣿⣿⣿⣤⣴⣿⣿⣿⣿⣿
-    ⣿⣿⣿⣿⣿⣿⣿⣿⣿⣿⣿⡇      ⣿⣿⣿⣿⣿⣿⣿⣿⣿⣿⣿⣿      ⣿⣿⣿⣿⣿⣿⣿⣿⣿⣿⣿⣿      ⣿⣿⣿⣿⣿⣿⣿⣿⣿⣿⣿⣿      ⣿⣿⣿⣿⣿⣿⣿⣿⣿⣿⣿⣿
-    ⠻⠿⠿⠿⠿⠿⠿⠿⠿⠿⠿⠇      ⠻⢿⣿⣿⣿⣿⣿⣿⣿⣿⠿⠇      ⠻⢿⣿⣿⣿⣿⣿⣿⣿⣿⠿⠏      ⠻⢿⣿⣿⣿⣿⣿⣿⣿⣿⡿⠏      ⠻⣿⣿⣿⣿⣿⣿⣿⣿⣿⡿⠏
-
-    step 64
-    1 piece, 1 hole
-    ⣾⣿⣿⣿⣿⣿⣿⣿⣿⣿⣿⣦
-    ⣿⣿⣿⣿⣿⣿⣿⣿⣿⣿⣿⣿
-    ⣿⣿⣿⣿⣿⠛⠛⣿⣿⣿⣿⣿
-    ⣿⣿⣿⣿⣿⣤⣴⣿⣿⣿⣿⣿
-    ⣿⣿⣿⣿⣿⣿⣿⣿⣿⣿⣿⣿
-    ⠻⣿⣿⣿⣿⣿⣿⣿⣿⣿⡿⠟
-
-    Ink applied: 27,179,052 units
-    step         wet       dried       total
-       0  27,179,052           0  27,179,052
-       4  24,932,413   2,246,639  27,179,052
-       8  22,686,853   4,492,199  27,179,052
-      16  18,259,139   8,919,913  27,179,052
-      32  10,055,858  17,123,194  27,179,052
-      64           0  27,179,052  27,179,052
-
-    """
-  expect_output(
-    "em 10\nletter o plain\n###\n#.#\n###\nem 1\nletter o big\n{"#".repeat(40)}\n",
-    "soak font o plain 4 --stock coated --sheets 1 --seed 4294967295",
-    expected,
-  )
-}
-
-test "soak answers just as it would if the named variant were alone in the file" with scenarios {
-  // At 2 pt, a row of 73 cells is 146 pt wide, which is too large.
-  widths: List<Size> = [each(1, 73), each(1, 73), each(1, 73)]
-  drawings = List.filled_by(3, i => "letter o v{i}\n{"#".repeat(widths[i])}\n")
-  with_tool(() => {
-    write_file("all", "em 1\n{drawings.join("")}")
-    for i, drawing in drawings {
-      write_file("one", "em 1\n{drawing}")
-      request = "o v{i} 2 --stock book --sheets 1"
-      alone = run_command("soak one {request}")
-      expect alone.exit_code == if widths[i] == 1 { 0 } else { 2 }
-      expect run_command("soak all {request}") == alone
-    }
-  })
 }
 
 test "a command whose last paper is beyond the reach of --seed is refused" with scenarios {

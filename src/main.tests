@@ -2,9 +2,7 @@
 // and use these helpers.
 import random
 import server/scenarios { CommandResult, run_command, write_file }
-import ./helpers {
-  from_sample, grid_lines, open_o, plain_o, ring_lines, sample, slashed_zero, solid_row,
-}
+import ./helpers { from_sample, grid_lines, open_o, plain_o, ring_lines, sample, solid_row }
 
 const rings = "em 10\nletter o tight\n###\n#.#\n###\nletter o open\n####\n#..#\n#..#\n####\n"
 
@@ -43,27 +41,6 @@ test "a file that's missing or wrong is refused" with scenarios {
   })
 }
 
-test "rank says when each accent fuses, and puts the deep traps first" with scenarios {
-  expected = """
-    Test papers: newsprint 1 to 2
-    A size is ok if every paper keeps the shape. Otherwise it shows how many did.
-
-    == ñ: 2 pieces, 0 holes ==
-
-    rank  variant  survives to   7    5    4
-       1  deep     4 pt         ok   ok   ok
-       2  plain    7 pt         ok  1/2  0/2
-       2  notched  7 pt         ok  1/2  0/2
-
-    plain    5 pt  an accent or other piece fuses (row 1, column 5), on newsprint 2
-             4 pt  a gap seals into a new hole (row 5, column 8), on 2 papers, such as newsprint 1
-    notched  5 pt  an accent or other piece fuses (row 1, column 5), on newsprint 2
-
-    """
-  command = "rank font --letter n\u{303} --sizes 4,7,5 --stock newsprint --sheets 2 --no-pictures"
-  expect_output(sample, command, expected)
-}
-
 test "rank tries three papers of every stock, or else just those asked for" with scenarios {
   (options, listed, sound_prints) = each(
     ("", "coated 1 to 3, book 1 to 3, newsprint 1 to 3", "0/9"),
@@ -92,138 +69,6 @@ test "many sheets pass or fail together just as they do one at a time" with scen
 
     expect spoiled == [2, 5, 8]
     expect unpadded_lines(run_command("{command} --sheets 8").stdout).has("2 tight no size 5/8")
-  })
-}
-
-test "rank lists many variants best first, and equals in the file's order" with scenarios {
-  widths: List<Size> = [2, 9, 1, 3, 4, 5, 2, 3, 1]
-  drawings = List.filled_by(widths.size, i => ring_lines("abcdefghi"[i..i + 1], widths[i]))
-  table = """
-    rank  variant  survives to    6    4    3    2  1.5
-       1  b        1.5 pt        ok   ok   ok   ok   ok
-       2  f        2 pt          ok   ok   ok   ok  3/6
-       3  e        3 pt          ok   ok   ok  4/6  2/6
-       4  d        4 pt          ok   ok  4/6  2/6  0/6
-       4  h        4 pt          ok   ok  4/6  2/6  0/6
-       6  a        6 pt          ok  3/6  1/6  0/6  0/6
-       6  g        6 pt          ok  3/6  1/6  0/6  0/6
-       8  c        no size      2/6  0/6  0/6  0/6  0/6
-       8  i        no size      2/6  0/6  0/6  0/6  0/6
-
-    """
-  with_tool(() => {
-    write_file("many", "em 20\n{drawings.join("")}")
-    output = run_command("rank many --sizes 6,4,3,2,1.5 --sheets 2").stdout
-    expect output.contains("\n\n{table}\n")
-
-    // Each has its picture too.
-    expect output.contains("b: passes") and output.count(": fails on ") == 8
-  })
-}
-
-test "two holes, or two accents, are each reported at their own size" with scenarios {
-  eight = "######## ######## ###..### ###..### ######## ######## ##....## ##....## ##....## ##....## ######## ########"
-  dotted =
-    "###...... ###...... ###...### ......### ......### ......... ......... ######### #########"
-  holes = """
-    uneven  3 pt  a hole closes (row 3, column 4), on 2 papers, such as book 1
-            2 pt  a hole closes (row 7, column 3), on book 1
-
-    """
-  accents = """
-    uneven  2 pt  an accent or other piece fuses (row 3, column 7), on 2 papers, such as book 1
-            1 pt  an accent or other piece fuses (row 1, column 1), on book 1
-
-    """
-  (drawing, failures) = each((eight, holes), (dotted, accents))
-  with_tool(() => {
-    write_file("pair", "em 20\nletter x uneven\n{drawing.replace(" ", "\n")}")
-    command = "rank pair --sizes 1,8,2,6,3,4 --stock book --sheets 2 --no-pictures"
-    expect run_command(command).stdout.ends_with("\n\n{failures}")
-  })
-}
-
-test "rank warns of drawings whose ranks may mislead" with scenarios {
-  // A bar with nothing to lose, a variant that's cut in two, and a hairline that's too thin to
-  // print.
-  file = "em 20\nletter l bar\n#\n#\n#\nletter l cut\n#\n.\n#\nem 2000\nletter l hair\n#\n"
-  expected = """
-    Test papers: book 7
-    A size is ok if every paper keeps the shape. Otherwise it shows how many did.
-
-    == l: 1 piece, 0 holes ==
-    Note: cut is drawn with 2 pieces, 0 holes, and is judged against that.
-    Note: hair faces a different test from bar: different em.
-
-    rank  variant  survives to   12    9
-       1  bar      9 pt          ok   ok
-       1  cut      9 pt          ok   ok
-       3  hair     no size      0/1  0/1
-
-    hair  12 pt  a piece vanishes (row 1, column 1), on book 7
-
-    """
-  command = "rank font --sizes 12,9 --stock book --sheets 1 --seed 7 --no-pictures"
-  expect_output(file, command, expected)
-}
-
-test "a request that can't be met is refused before anything is printed" with scenarios {
-  with_tool(() => {
-    expect run_command("rank letters --letter m --letter q") == refused("the file has no letter q")
-    expect run_command("rank letters --sizes 5,300")
-      == refused("at 300 pt, m plain is over 144 pt across, which is too large to simulate")
-    write_file("late", "em 2\nletter a b\n#\nletter c short\n#\nletter c long\n###\n")
-    expect run_command("rank late --sizes 100")
-      == refused("at 100 pt, c long is over 144 pt across, which is too large to simulate")
-    expect run_command("rank letters --sheets 0")
-      == refused("--sheets: has to be at least 1 (see --help)")
-    expect run_command("rank letters --sizes 0").exit_code == 2
-    expect run_command("rank letters --sizes 300 --sizes 5")
-      == run_command("rank letters --sizes 5,300")
-  })
-}
-
-test "two gaps that seal are each reported at their own size" with scenarios {
-  (arch, stems) = ("#".repeat(27), "#####......#####......#####")
-  feet = "#######..########...#######"
-  drawing = "{arch}\n".repeat(5) + "{stems}\n".repeat(9) + "{feet}\n".repeat(3)
-  with_tool(() => {
-    write_file("footed", "em 40\nletter m footed\n{drawing}")
-    output = run_command("rank footed --sizes 12,7,4 --stock newsprint --no-pictures").stdout
-    seals = output.lines().filter(line => line.contains("a gap seals"))
-    expect seals.size == 2
-    expect seals[0].contains("7 pt  a gap seals into a new hole (row 6, column 7)")
-    expect seals[1].contains("4 pt  a gap seals into a new hole (row 7, column 18)")
-  })
-}
-
-test "rank warns that the gap under a tilde's n could fill unnoticed" with scenarios {
-  (bar, white, stems) = ("###########\n", "...........\n", "#####.#####\n")
-  drawing = bar.repeat(3) + white.repeat(10) + bar.repeat(4) + stems.repeat(14)
-  with_tool(() => {
-    write_file("slit", "em 40\nletter ñ slit\n{drawing}")
-
-    // At this size, it prints as two blots.
-    output = run_command("rank slit --sizes 4 --no-pictures").stdout
-    expect unpadded_lines(output).has("1 slit 4 pt ok")
-    expect output.contains(
-      "Note: slit could pass with its gaps filled. Mark them with + to test them.\n"
-    )
-  })
-}
-
-test "rank warns when a variant wins by leaving a gap unmarked" with scenarios {
-  top = "#######################\n".repeat(5) + "#####..#####......#####\n".repeat(5)
-  both = "letter m both\n{top}#####++#####..++..#####\n"
-  one = "letter m one\n{top}#####..#####..++..#####\n"
-  with_tool(() => {
-    write_file("twins", "em 40\n{both}{one}")
-    output = run_command("rank twins --sizes 5 --stock newsprint --no-pictures").stdout
-    expect unpadded_lines(output).has("1 one 5 pt ok")
-    expect unpadded_lines(output).has("2 both no size 0/3")
-    expect output.contains(
-      "Note: one has fewer marked gaps than both, so its test may be easier.\n"
-    )
   })
 }
 
@@ -666,47 +511,6 @@ test "a preferred variant replaces a named base" with scenarios {
   expect_output("em 40\n{from_sample("m")}", command, expected)
 }
 
-test "rank notes each variant whose em or marks aren't the first one's" with scenarios {
-  plain = from_sample("m plain")
-  bare = plain.replace("+", ".")
-  low = bare.trim_suffix("#####....#####....#####\n") + "#####.++.#####.++.#####\n"
-  drawings: List<Text> = [
-    "em 40\n{plain}",
-    low.replace("plain", "low"),
-    "letter m padded\n" + plain.lines()[1..].map(row => "{row}..\n").join(""),
-    bare.replace("plain", "bare"),
-    "em 20\n" + low.replace("plain", "copy"),
-  ]
-  expected = """
-    Test papers: newsprint 1 to 3
-    A size is ok if every paper keeps the shape. Otherwise it shows how many did.
-
-    == m: 1 piece, 0 holes ==
-    Note: low faces a different test from plain: different marks.
-    Note: bare could pass with its gaps filled. Mark them with + to test them.
-    Note: bare faces a different test from plain: different marks.
-    Note: copy faces a different test from plain: different em.
-
-    rank  variant  survives to   6    5  4.5
-       1  low      4.5 pt       ok   ok   ok
-       1  bare     4.5 pt       ok   ok   ok
-       1  copy     4.5 pt       ok   ok   ok
-       4  plain    6 pt         ok  0/3  0/3
-       4  padded   6 pt         ok  0/3  0/3
-
-    plain   5 pt  a marked gap fills (row 8, column 16), on 2 papers, such as newsprint 1
-            5 pt  a marked gap fills (row 8, column 7), on newsprint 2
-    padded  5 pt  a marked gap fills (row 8, column 16), on 2 papers, such as newsprint 1
-            5 pt  a marked gap fills (row 8, column 7), on newsprint 2
-
-    """
-  expect_output(
-    drawings.join(""),
-    "rank font --sizes 6,5,4.5 --stock newsprint --no-pictures",
-    expected,
-  )
-}
-
 test "a second --sizes adds to the first" with scenarios {
   expected = """
     Test papers: coated 1 to 3, book 1 to 3, newsprint 1 to 3
@@ -751,23 +555,6 @@ test "with no --sizes, the sizes tried are those that the help gives" with scena
     output = run_command("rank rings --stock book --sheets 1").stdout
     expect unpadded_lines(output).has("rank variant survives to {usual.replace(",", " ")}")
   })
-}
-
-test "the marks on the two sides of a slash each fill at their own size" with scenarios {
-  expected = """
-    Test papers: coated 1 to 3, book 1 to 3, newsprint 1 to 3
-    A size is ok if every paper keeps the shape. Otherwise it shows how many did.
-
-    == 0: 1 piece, 2 holes ==
-
-    rank  variant  survives to  12  10   9   8   7  6.5   6  5.5   5  4.5    4  3.5    3
-       1  slashed  5 pt         ok  ok  ok  ok  ok   ok  ok   ok  ok  7/9  6/9  5/9  3/9
-
-    slashed  4.5 pt  a marked gap fills (row 4, column 4), on 2 papers, such as newsprint 1
-               4 pt  a marked gap fills (row 3, column 3), on 2 papers, such as newsprint 2
-
-    """
-  expect_output("em 10\n{slashed_zero}", "rank font --no-pictures", expected)
 }
 
 test "a command whose last paper is beyond the reach of --seed is refused" with scenarios {

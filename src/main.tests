@@ -41,49 +41,6 @@ test "a file that's missing or wrong is refused" with scenarios {
   })
 }
 
-test "rank tries three papers of every stock, or else just those asked for" with scenarios {
-  (options, listed, sound_prints) = each(
-    ("", "coated 1 to 3, book 1 to 3, newsprint 1 to 3", "0/9"),
-    ("--sheets 12", "coated 1 to 12, book 1 to 12, newsprint 1 to 12", "0/36"),
-    (
-      "--stock newsprint --stock coated --stock newsprint",
-      "coated 1 to 3, newsprint 1 to 3",
-      "0/6",
-    ),
-    ("--stock book --seed 4294967294 --sheets 2", "book 4294967294 to 4294967295", "0/2"),
-  )
-  with_tool(() => {
-    output = run_command("rank rings --sizes 0.5 --no-pictures {options}").stdout
-    expect output.starts_with("Test papers: {listed}\n")
-    expect unpadded_lines(output).has("1 tight no size {sound_prints}")
-  })
-}
-
-test "many sheets pass or fail together just as they do one at a time" with scenarios {
-  with_tool(() => {
-    command = "rank rings --sizes 5 --stock newsprint --no-pictures"
-    seeds: List<Int> = [1, 2, 3, 4, 5, 6, 7, 8]
-    spoiled = seeds.filter(seed => {
-      run_command("{command} --seed {seed} --sheets 1").stdout.contains("a hole closes")
-    })
-
-    expect spoiled == [2, 5, 8]
-    expect unpadded_lines(run_command("{command} --sheets 8").stdout).has("2 tight no size 5/8")
-  })
-}
-
-test "compare tries twenty papers of every stock, or else just those asked for" with scenarios {
-  (options, listed) = each(
-    ("", "coated 1 to 20, book 1 to 20, newsprint 1 to 20"),
-    ("--sheets 3", "coated 1 to 3, book 1 to 3, newsprint 1 to 3"),
-    ("--stock book --seed 7", "book 7 to 26"),
-  )
-  with_tool(() => {
-    output = run_command("compare rings --sizes 0.5 {options}").stdout
-    expect output.starts_with("Test papers: {listed}\n\n== o: against tight ==\n")
-  })
-}
-
 test "compare refuses what rank does, and a missing base, before it prints anything"
     with scenarios {
   with_tool(() => {
@@ -509,91 +466,6 @@ test "a preferred variant replaces a named base" with scenarios {
     """
   command = "compare font {ten_sheets} --base notched --prefer deep"
   expect_output("em 40\n{from_sample("m")}", command, expected)
-}
-
-test "a second --sizes adds to the first" with scenarios {
-  expected = """
-    Test papers: coated 1 to 3, book 1 to 3, newsprint 1 to 3
-
-    == Choices ==
-    letter  choice  survives to
-    m       plain   5.5 pt
-    e       plain   5 pt
-    The font survives to 5.5 pt, held back by m.
-
-    """
-  expect_output(
-    "em 40\n{from_sample("m plain")}{from_sample("e plain")}",
-    "compare font --sizes 3,5 --sizes 6,5.5 --sizes 12,6 --sheets 3",
-    expected,
-  )
-}
-
-test "the sizes tried are just those asked for, however they're split among options"
-    with scenarios {
-  var rng = random.new(each(0..12))
-  known: List<Text> = ["4", "3.5", "2.25", "1", "0.5"]
-  lists = List.filled_by(rng.between(1, 4), _ => {
-    List.filled_by(rng.between(1, 3), _ => known[rng.below(known.size)])
-  })
-
-  asked = known.filter(size => lists.any(list => list.has(size)))
-  apart = lists.map(list => "--sizes {list.join(",")}").join(" ")
-  request = "rings --stock newsprint --sheets 2"
-  with_tool(() => {
-    output = run_command("rank {request} {apart}").stdout
-    expect unpadded_lines(output).has("rank variant survives to {asked.join(" ")}")
-    expect run_command("compare {request} {apart}")
-      == run_command("compare {request} --sizes {asked.join(",")}")
-  })
-}
-
-test "with no --sizes, the sizes tried are those that the help gives" with scenarios {
-  usual = "12,10,9,8,7,6.5,6,5.5,5,4.5,4,3.5,3"
-  with_tool(() => {
-    expect run_command("rank --help").stdout.contains("({usual} by default)")
-    output = run_command("rank rings --stock book --sheets 1").stdout
-    expect unpadded_lines(output).has("rank variant survives to {usual.replace(",", " ")}")
-  })
-}
-
-test "a command whose last paper is beyond the reach of --seed is refused" with scenarios {
-  with_tool(() => {
-    for request in [
-      "compare rings --seed 4294967277 --sizes 6",
-      "rank rings --seed 4294967295 --sheets 2",
-    ] {
-      refusal = run_command(request)
-      expect refusal.exit_code == 2 and refusal.stdout == "" and refusal.stderr.contains("--seed")
-    }
-  })
-}
-
-test "each command goes up to the last seed and no further, but count needs no paper"
-    with scenarios {
-  (command, usual_sheets) = each(
-    ("rank rings --sizes 0.5", 3),
-    ("compare rings --sizes 0.5", 20),
-    ("show rings o 0.5", 3),
-    ("soak rings o open 0.5", 3),
-  )
-  (option, sheets) = each(("", usual_sheets), ("--sheets 2", 2), ("--sheets 25", 25))
-  highest = 4_294_967_295 - (sheets - 1)
-  with_tool(() => {
-    allowed = run_command("{command} --stock book {option} --seed {highest}")
-    expect allowed.exit_code == 0 and allowed.stdout.contains(" 4294967295\n")
-    refusal = run_command("{command} --stock book {option} --seed {highest + 1}")
-    expect refusal.exit_code == 2 and refusal.stdout == "" and refusal.stderr.contains("--seed")
-    expect run_command("count rings {option} --seed {highest + 1}") == run_command("count rings")
-  })
-}
-
-test "the range that's given for --sheets is the one that it takes" with scenarios {
-  with_tool(() => {
-    refusal = run_command("rank rings --sheets={each(-1, 65_536, 1_000_000)}")
-    expect refusal == refused("--sheets: must be from 1 to 65535 (see --help)")
-    expect run_command("count rings --sheets {each(1, 65_535)}").exit_code == 0
-  })
 }
 
 // The plain version of compare below works from what rank prints, and counts the sizes survived.

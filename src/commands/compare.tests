@@ -229,6 +229,14 @@ test "compare refuses what rank does, and a missing base, before it prints anyth
   })
 }
 
+test "of several letters that are too large, compare names the one that rank does" with scenarios {
+  with_tool(() => {
+    write_file("font", "em 1\nletter a wide\n##\nletter b wide\n##\n")
+    expect run_command("{each("rank", "compare")} font --letter b --letter a --sizes 100")
+      == refused("at 100 pt, b wide is over 144 pt across, which is too large to simulate")
+  })
+}
+
 test "even a letter with one variant has to have the named base" with scenarios {
   with_tool(() => {
     write_file("font", "em 60\n{plain_o}{open_o}em 60\n{grid_lines("l only", [(10, "###")])}")

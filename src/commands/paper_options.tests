@@ -45,6 +45,13 @@ test "many sheets pass or fail together just as they do one at a time" with scen
   })
 }
 
+test "--sheets 0 has a message of its own" with scenarios {
+  with_tool(() => {
+    expect run_command("rank letters --sheets 0")
+      == refused("--sheets: has to be at least 1 (see --help)")
+  })
+}
+
 test "the range that's given for --sheets is the one that it takes" with scenarios {
   with_tool(() => {
     refusal = run_command("rank rings --sheets={each(-1, 65_536, 1_000_000)}")

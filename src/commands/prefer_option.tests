@@ -105,6 +105,47 @@ test "a preferred variant that hurts or isn't compared leaves the usual choice" 
   })
 }
 
+test "each letter takes the preferred variant, unless it hurts or isn't compared there"
+    with scenarios {
+  drawings: List<Text> = [
+    "em 60\n{plain_o}{open_o}",
+    grid_lines("o trap", [(4, solid_row), (2, "####..####"), (4, solid_row)]),
+    open_o.replace("o open", "b plain"),
+    grid_lines("b trap", [(10, solid_row)]),
+    grid_lines("l plain", [(10, "###")]),
+    grid_lines("l trap", [(9, "###"), (1, "##.")]),
+  ]
+  expected = """
+    Test papers: book 1 to 5
+
+    == o: against plain ==
+    variant  changed  stock  wins  ties  losses  was   now      verdict
+    open          20  book      5     0       0  6 pt  4 pt     helps
+    trap          12  book      0     0       5  6 pt  no size  hurts
+
+    == b: against plain ==
+    trap is not compared: different counts.
+
+    == l: against plain ==
+    variant  changed  stock  wins  ties  losses  was   now   verdict
+    trap           1  book      0     5       0  3 pt  3 pt  both pass
+
+    == Choices ==
+    letter  choice  survives to
+    o       open    4 pt
+    b       plain   4 pt
+    l       trap    3 pt
+    The font survives to 4 pt, held back by o, b.
+    trap is not used in o, b.
+
+    """
+  expect_output(
+    drawings.join(""),
+    "compare font --stock book --sheets 5 --sizes 9,6,4,3 --prefer trap",
+    expected,
+  )
+}
+
 test "letters without the preferred variant get their usual choice, and are named in order"
     with scenarios {
   expected = """

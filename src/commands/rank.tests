@@ -1,6 +1,6 @@
 // `rank`, with its table, its failures and its refusals. Its notes are in rank_notes.tests.
 import server/scenarios { run_command, write_file }
-import ../helpers { ring_lines, sample, slashed_zero }
+import ../helpers { grid_lines, ring_lines, sample, slashed_zero }
 import ../main { expect_output, refused, with_tool }
 
 test "rank says when each accent fuses, and puts the deep traps first" with scenarios {
@@ -103,6 +103,74 @@ test "the marks on the two sides of a slash each fill at their own size" with sc
   expect_output("em 10\n{slashed_zero}", "rank font --no-pictures", expected)
 }
 
+test "rank follows --letter as it's given, repeats included" with scenarios {
+  drawings: List<Text> = [
+    "em 20\n" + ring_lines("tight", 2),
+    ring_lines("open", 4),
+    grid_lines("l plain", [(5, "##")]),
+    grid_lines("i plain", [(3, "###"), (2, "..."), (5, "###")]),
+  ]
+  section_on_i = """
+    == i: 2 pieces, 0 holes ==
+
+    rank  variant  survives to   6   4    3    2
+       1  plain    4 pt         ok  ok  1/4  0/4
+
+    plain  3 pt  an accent or other piece fuses (row 1, column 1), on 3 papers, such as book 1
+
+    i at 3 pt on newsprint 2
+
+    plain: fails on 3 of 4
+    1 piece, 0 holes
+    ⢀⣴⣿⣿⣿⣦⡀
+    ⢸⣿⣿⣿⣿⣿⡇
+    ⠈⠻⣿⣿⣿⠟⠁
+     ⣠⣿⣿⣿⣄
+    ⢸⣿⣿⣿⣿⣿⣇
+    ⢼⣿⣿⣿⣿⣿⣿
+    ⢸⣿⣿⣿⣿⣿⡇
+     ⠙⠿⠿⠿⠋
+    plain: an accent or other piece fuses (row 1, column 1)
+    """
+  expected = """
+    Test papers: book 1 to 2, newsprint 1 to 2
+    A size is ok if every paper keeps the shape. Otherwise it shows how many did.
+
+    {section_on_i}
+
+    == o: 1 piece, 1 hole ==
+
+    rank  variant  survives to   6    4    3    2
+       1  open     3 pt         ok   ok   ok  2/4
+       2  tight    6 pt         ok  1/4  0/4  0/4
+
+    open   2 pt  a hole closes (row 3, column 3), on 2 papers, such as newsprint 1
+    tight  4 pt  a hole closes (row 3, column 3), on 3 papers, such as book 1
+
+    o at 3 pt on newsprint 2
+
+    tight: fails on 4 of 4   open: passes
+    1 piece, 0 holes         1 piece, 1 hole
+     ⣠⣶⣶⣶⣿⣷⣶⣶⣤                ⣠⣶⣶⣶⣾⣷⣶⣶⣾⣶⣶⣄
+    ⢸⣿⣿⣿⣿⣿⣿⣿⣿⣿⡇              ⢸⣿⣿⣿⣿⣿⣿⣿⣿⣿⣿⣿⣿⡆
+    ⢸⣿⣿⣿⣿⣿⣿⣿⣿⣿⣧              ⢸⣿⣿⣿⣿⣿⠿⣿⣿⣿⣿⣿⣿⡇
+    ⢸⣿⣿⣿⣿⣿⣿⣿⣿⣿⣿              ⢸⣿⣿⣿⣿⣇ ⢨⣿⣿⣿⣿⣿⡇
+    ⠸⣿⣿⣿⣿⣿⣿⣿⣿⣿⠏              ⢻⣿⣿⣿⣿⣿⣿⣿⣿⣿⣿⣿⣿⡇
+      ⠉⠙⠛⠛⠛⠛⠉⠁               ⢸⣿⣿⣿⣿⣿⣿⣿⣿⣿⣿⣿⣿⠇
+                              ⠙⠛⠿⠿⠿⠿⠿⠿⠿⠿⠛⠋
+    tight: a hole closes (row 3, column 3)
+
+    {section_on_i}
+
+    """
+  papers = "--stock newsprint --stock book --sheets 2"
+  expect_output(
+    drawings.join(""),
+    "rank font --letter i --letter o --letter i --sizes 6,4,3,2 {papers}",
+    expected,
+  )
+}
+
 test "a request that can't be met is refused before anything is printed" with scenarios {
   with_tool(() => {
     expect run_command("rank letters --letter m --letter q") == refused("the file has no letter q")
@@ -111,8 +179,6 @@ test "a request that can't be met is refused before anything is printed" with sc
     write_file("late", "em 2\nletter a b\n#\nletter c short\n#\nletter c long\n###\n")
     expect run_command("rank late --sizes 100")
       == refused("at 100 pt, c long is over 144 pt across, which is too large to simulate")
-    expect run_command("rank letters --sheets 0")
-      == refused("--sheets: has to be at least 1 (see --help)")
     expect run_command("rank letters --sizes 0").exit_code == 2
     expect run_command("rank letters --sizes 300 --sizes 5")
       == run_command("rank letters --sizes 5,300")

@@ -1,6 +1,6 @@
 // The notes that `rank` prints above a letter's table.
 import server/scenarios { run_command, write_file }
-import ../helpers { from_sample }
+import ../helpers { from_sample, slashed_zero }
 import ../main { expect_output, unpadded_lines, with_tool }
 
 test "rank warns of drawings whose ranks may mislead" with scenarios {
@@ -96,4 +96,38 @@ test "rank warns when a variant wins by leaving a gap unmarked" with scenarios {
       "Note: one has fewer marked gaps than both, so its test may be easier.\n"
     )
   })
+}
+
+test "the note on fewer gaps goes by their number, even if the marks are the same" with scenarios {
+  drawings: List<Text> = [
+    "em 10\n{slashed_zero}",
+    "letter 0 notched\n.###.\n#...#\n#.+##\n#..+#\n##..#\n#...#\n.###.\n",
+    "letter 0 broken\n.#.#.\n#...#\n#..##\n#.#.#\n##..#\n#...#\n.###.\n",
+  ]
+  expected = """
+    Test papers: newsprint 1 to 3
+    A size is ok if every paper keeps the shape. Otherwise it shows how many did.
+
+    == 0: 1 piece, 2 holes ==
+    Note: notched is drawn with 1 piece, 1 hole, and is judged against that.
+    Note: notched has fewer marked gaps than slashed, so its test may be easier.
+    Note: broken is drawn with 1 piece, 1 hole, and is judged against that.
+    Note: broken could pass with its gaps filled. Mark them with + to test them.
+    Note: broken faces a different test from slashed: different marks.
+
+    rank  variant  survives to   6  4.5    4
+       1  broken   4 pt         ok   ok   ok
+       2  notched  4.5 pt       ok   ok  1/3
+       3  slashed  6 pt         ok  1/3  0/3
+
+    notched    4 pt  a marked gap fills (row 3, column 3), on 2 papers, such as newsprint 2
+    slashed  4.5 pt  a marked gap fills (row 4, column 4), on 2 papers, such as newsprint 1
+               4 pt  a marked gap fills (row 3, column 3), on 2 papers, such as newsprint 2
+
+    """
+  expect_output(
+    drawings.join(""),
+    "rank font --sizes 6,4.5,4 --stock newsprint --no-pictures",
+    expected,
+  )
 }

@@ -2,7 +2,7 @@
 // edges.
 import ./grid { Bitmap, Cell }
 import ./letters { Variant }
-import ./regions
+import ./regions { Regions }
 
 // A reason that two drawings would face different tests.
 pub type Difference = em | counts | marks
@@ -17,7 +17,14 @@ fn marked_cells(variant: Variant) -> Set<Cell> {
   Set.of(variant.gaps.flat_map(gap => copy gap))
 }
 
-pub fn have_same_marks(a: Variant, b: Variant) -> Bool { marked_cells(a) == marked_cells(b) }
+// Returns every reason. `drawn` is the regions of `b`, which are too slow to find twice.
+pub fn differences(a: Variant, b: Variant, drawn: Regions) -> List<Difference> {
+  var found = List<Difference>()
+  if a.em != b.em { found.push(:em) }
+  if regions.find(a.ink).counts() != drawn.counts() { found.push(:counts) }
+  if marked_cells(a) != marked_cells(b) { found.push(:marks) }
+  found
+}
 
 // Returns the first reason, or none if it's fair to compare them.
 pub fn difference(a: Variant, b: Variant) -> Difference? {
@@ -26,10 +33,9 @@ pub fn difference(a: Variant, b: Variant) -> Difference? {
       and regions.find(a.ink).counts() == regions.find(b.ink).counts()
       and every cell: Cell { is_marked(a, cell) == is_marked(b, cell) })
 
+  // This only saves time, since the em would come first whatever the regions are.
   if a.em != b.em { return :em }
-  if regions.find(a.ink).counts() != regions.find(b.ink).counts() { return :counts }
-  if not have_same_marks(a, b) { return :marks }
-  none
+  differences(a, b, regions.find(b.ink)).first()
 }
 
 // Counts the cells that are ink in just one of the two.

@@ -1,14 +1,14 @@
 // Words the results for the terminal.
 import unicode
+import ./cautions { Caution }
 import ./comparisons { Challenger, Comparison }
 import ./events { first_events }
 import ./faults { Fault }
 import ./font { Choice }
 import ./letters { Letter, Variant }
-import ./likeness { Difference }
 import ./paper { Paper }
 import ./press { Points, size_text }
-import ./regions { Regions }
+import ./regions
 import ./trials { Score, Trial }
 
 pub fn counts(letters: [Letter]) -> Text {
@@ -100,40 +100,6 @@ pub fn failure_rows(score: Score, papers: [Paper]) -> List<List<Text>> {
   rows
 }
 
-fn has_untested_gap(variant: Variant, drawn: Regions) -> Bool {
-  variant.gaps.is_empty() and drawn.has_open_gap()
-}
-
-// A reason that a variant's rank may not mean what it seems to.
-type Caution = differs(Difference) | untested_gap | fewer_gaps(than: Text)
-
-fn cautions_for(variant: Variant, letter: Letter) -> List<Caution> {
-  // Whatever keeps `compare` from setting a variant against the first, `rank` says too.
-  claim if likeness.difference(letter.variants[0], variant) is some(reason) {
-    result.has(:differs(reason))
-  }
-
-  first = letter.variants[0]
-  drawn = regions.find(variant.ink)
-  var found = List<Caution>()
-  if drawn.counts() != regions.find(first.ink).counts() { found.push(:differs(:counts)) }
-  if has_untested_gap(variant, drawn) {
-    found.push(:untested_gap)
-  } else if letter.variants.first_where(other => other.gaps.size > variant.gaps.size)
-      is some(other) {
-    found.push(:fewer_gaps(other.name))
-  }
-
-  // `likeness.difference` won't do here, since it stops at the counts.
-  if variant.em != first.em {
-    found.push(:differs(:em))
-  } else if not likeness.have_same_marks(first, variant) {
-    found.push(:differs(:marks))
-  }
-
-  found
-}
-
 fn caution_text(caution: Caution, variant: Variant, first: Variant) -> Text {
   match caution {
     :differs(:counts) =>
@@ -144,10 +110,10 @@ fn caution_text(caution: Caution, variant: Variant, first: Variant) -> Text {
   }
 }
 
-fn cautions(letter: Letter) -> Text {
+pub fn notes(letter: Letter) -> Text {
   var text = ""
   for variant in letter.variants {
-    for caution in cautions_for(variant, letter) {
+    for caution in cautions.earned_by(variant, letter) {
       text.add("Note: {variant.name} {caution_text(caution, variant, letter.variants[0])}\n")
     }
   }
@@ -157,8 +123,7 @@ fn cautions(letter: Letter) -> Text {
 
 // `scores` are the letter's, best first, and each has its largest size first.
 pub fn ranking(letter: Letter, scores: [Score], papers: [Paper]) -> Text {
-  title =
-    "\n== {letter.name}: {regions.find(letter.variants[0].ink).counts()} ==\n{cautions(letter)}"
+  title = "\n== {letter.name}: {regions.find(letter.variants[0].ink).counts()} ==\n{notes(letter)}"
   var sections: List<Text> = [title, ranking_table(scores)]
   events = scores.flat_map(score => failure_rows(score, papers))
   if not events.is_empty() {
@@ -215,7 +180,8 @@ fn unused_line(all: [Choice], preferred: Text?) -> Text {
 }
 
 fn untested_line(all: [Choice]) -> Text {
-  untested = all.filter(each => has_untested_gap(each.variant, regions.find(each.variant.ink)))
+  untested =
+    all.filter(each => cautions.has_untested_gap(each.variant, regions.find(each.variant.ink)))
   if untested.is_empty() { return "" }
   "Open gaps are untested in {untested.map(choice => choice.letter).join(", ")}.\n"
 }

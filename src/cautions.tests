@@ -1,7 +1,7 @@
 // These tests read the cautions as `rank` words them.
 import random
 import ./helpers { variant }
-import ./report
+import ./reports/rank_report
 
 // What stands above a letter's gaps: nothing, an accent, a ring, or an eye of its own.
 const tops = ["", "### ... ", "### #.# ### ... ", "### #.# "]
@@ -31,7 +31,7 @@ test "a variant is warned of if it marks none of its gaps or fewer than a rival,
   marked = markings.map(symbols => symbols.count(symbol => symbol == '+'))
   variants =
     List.filled_by(markings.size, i => gapped("v{i}", top, markings[i], is_flipped, is_turned))
-  notes = report.notes(Letter { name: "x", variants })
+  notes = rank_report.notes(Letter { name: "x", variants })
   for i, count in marked {
     is_less_tested = (count == 0 and gap_count > 0) or marked.any(other => other > count)
     warnings = notes.count("Note: v{i} could pass ") + notes.count("Note: v{i} has fewer ")
@@ -52,7 +52,7 @@ test "a variant's last note says if its em or marks aren't the first's, whatever
     Variant { ..variant(ems[i], "#### #{marks[i]}# {below}"), name: "v{i}" }
   })
 
-  notes = report.notes(Letter { name: "n", variants }).lines().map(line => copy line)
+  notes = rank_report.notes(Letter { name: "n", variants }).lines().map(line => copy line)
   for i, each in variants {
     own = notes.filter(note => note.starts_with("Note: v{i} "))
     is_same_test = ems[i] == ems[0] and marks[i] == marks[0]

@@ -6,7 +6,7 @@ import ./letters { Letter, Variant }
 import ./paper { Paper }
 import ./press { Points, size_text }
 import ./regions { Counts }
-import ./report
+import ./reports/rank_report
 import ./trials { Score }
 
 // A made-up trial, with these faults on each paper.
@@ -17,7 +17,7 @@ fn trial_with(size: Points, faults_by_paper: [List<Fault>]) -> Trial {
 
 fn failures_in(results: List<Trial>) -> List<Text> {
   papers = List.filled_by(3, index => Paper { stock: :book, seed: index + 1 })
-  report.failure_rows(
+  rank_report.failure_rows(
     Score { variant: variant(10, "####### #..#..# #..#..#"), trials: results, smallest: none },
     papers,
   ).map(row => "{row[1]}: {row[2]}")
@@ -83,7 +83,7 @@ test "each gap that seals is reported once, at its own size and with its own pap
   letter = Letter { name: "m", variants: [comb] }
   papers = List.filled_by(2, sheet => Paper { stock: :newsprint, seed: Int(seed) + sheet })
   scores = trials.score(letter, [7, 5, 3.5], papers)
-  output = report.ranking(letter, scores, papers)
+  output = rank_report.letter_section(letter, scores, papers)
   seals = output.lines().filter(line => line.contains("a gap seals"))
   for columns in gaps {
     lines = seals.filter(line => column_in(line) is some(x) and columns.has(x))

@@ -7,7 +7,9 @@ import ./font { Choice }
 import ./letters { Letter, Variant }
 import ./paper { Paper, Stock }
 import ./press { Points }
-import ./report
+import ./reports/compare_report
+import ./reports/count_report
+import ./reports/rank_report
 import ./sizes { Sizes }
 import ./trials
 import ./views
@@ -166,10 +168,10 @@ fn rank(file: cli.File, survey: Survey, options: RankOptions, papers: [Paper]) {
 
   chosen = survey.chosen_letters(read_letters(file))
   asked = survey.sizes()
-  io.write_stdout(report.heading(papers))
+  io.write_stdout(rank_report.heading(papers))
   for letter in chosen {
     scores = trials.score(letter, asked.largest_first, papers)
-    io.write_stdout(report.ranking(letter, scores, papers))
+    io.write_stdout(rank_report.letter_section(letter, scores, papers))
     if not options.no_pictures {
       io.write_stdout("\n" + views.printed_shapes(letter, trials.deciding_size(scores), papers))
     }
@@ -193,7 +195,7 @@ fn CompareOptions.preferred_among(self, requested: [Letter]) -> Text? {
 
 fn compare(file: cli.File, survey: Survey, options: CompareOptions, papers: [Paper]) {
   claim before comparisons.compare(_, _, sizes, _) { sizes == survey.sizes() }
-  claim before report.choices(listed, _, _) {
+  claim before compare_report.choices_section(listed, _, _) {
     every choice in listed {
       choice.smallest
         == trials.score_variant(choice.variant, survey.sizes().largest_first, papers).smallest
@@ -208,15 +210,15 @@ fn compare(file: cli.File, survey: Survey, options: CompareOptions, papers: [Pap
   bases = chosen.map(letter => options.base_of(letter))
   preferred = options.preferred_among(chosen)
   asked = survey.sizes()
-  io.write_stdout(report.paper_list(papers))
+  io.write_stdout(compare_report.heading(papers))
   var choices = List<Choice>()
   for index, letter in chosen {
     comparison = comparisons.compare(letter, bases[index], asked, papers)
-    if letter.variants.size > 1 { io.write_stdout(report.section(comparison)) }
+    if letter.variants.size > 1 { io.write_stdout(compare_report.letter_section(comparison)) }
     choices.push(Choice(letter.name, comparison.choice(preferred)))
   }
 
-  io.write_stdout(report.choices(choices, asked.smallest(), preferred))
+  io.write_stdout(compare_report.choices_section(choices, asked.smallest(), preferred))
 }
 
 fn run(options: Options) {
@@ -233,7 +235,7 @@ fn run(options: Options) {
   }
 
   match options.command {
-    :count(file) => io.write_stdout(report.counts(read_letters(file)))
+    :count(file) => io.write_stdout(count_report.table(read_letters(file)))
     :show(file, name, size) => {
       letter = find_letter(read_letters(file), name)
       check_fit(letter.name, letter.variants, size)

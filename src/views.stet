@@ -4,10 +4,15 @@ import ./letters { Letter, Variant }
 import ./paper { Paper }
 import ./press { Points, size_text }
 import ./regions
-import ./report
+import ./reports/wording { fault_text }
 import ./screen { Panel }
 import ./sheet { steps_to_dry }
-import ./trials
+import ./trials { Trial }
+
+fn pass_or_fail(trial: Trial) -> Text {
+  total = trial.outcomes.size
+  if trial.passes() { "passes" } else { "fails on {total - trial.sound_prints()} of {total}" }
+}
 
 // The variants of a letter at one size, all on the paper that treats them worst.
 pub fn printed_shapes(letter: Letter, size: Points, papers: [Paper]) -> Text {
@@ -20,11 +25,11 @@ pub fn printed_shapes(letter: Letter, size: Points, papers: [Paper]) -> Text {
     trial = results[index]
     outcome = trial.outcomes[harshest]
     panels.push(Panel {
-      captions: ["{variant.name}: {report.verdict(trial)}", "{outcome.counts}"],
+      captions: ["{variant.name}: {pass_or_fail(trial)}", "{outcome.counts}"],
       picture: press.print(variant, size, papers[harshest]),
     })
 
-    for fault in outcome.faults { findings.add("{variant.name}: {report.fault_text(fault)}\n") }
+    for fault in outcome.faults { findings.add("{variant.name}: {fault_text(fault)}\n") }
   }
 
   "{letter.name} at {size_text(size)} pt on {papers[harshest]}\n\n{screen.draw(panels)}{findings}"

@@ -6,6 +6,7 @@ import ./comparisons
 import ./font { Choice }
 import ./letters { Letter, Variant }
 import ./paper { Paper, Stock }
+import ./paper_requests { PaperRequest, PapersPerStock, highest_seed }
 import ./press { Points }
 import ./reports/compare_report
 import ./reports/count_report
@@ -16,9 +17,9 @@ import ./views
 
 // Soaks ink from letter shapes into paper, and finds how small each variant survives.
 data Options {
-  stocks: List<Stock>,  // only this kind of paper
-  sheets: Sheets?,      // how many papers of each stock (3 by default, or 20 for compare)
-  seed: u32 = 1,        // the seed of each stock's first paper; the others count up from it
+  stocks: List<Stock>,      // only this kind of paper
+  sheets: PapersPerStock?,  // how many papers of each stock (3 by default, or 20 for compare)
+  seed: u32 = 1,            // the seed of each stock's first paper; the others count up from it
   command: Command,
 }
 
@@ -49,9 +50,6 @@ data CompareOptions {
   prefer: Text?,
 }
 
-type Sheets = Int
-  where it != 0, "has to be at least 1", 1 <= it <= 65_535, "must be from 1 to 65535"
-
 Options is cli.Cli {
   stocks as "--stock", sheets as "--sheets N", seed as "--seed N", command as "COMMAND"
 }
@@ -69,57 +67,16 @@ fn read_letters(file: cli.File) -> List<Letter> {
   }
 }
 
-// A verdict needs more sheets than a rank, to tell a working trap from luck.
-fn Options.sheet_count(self) -> Sheets {
+// A verdict needs more papers than a rank, to tell a working trap from luck.
+fn Options.papers_per_stock(self) -> PapersPerStock {
   @sheets else if @command is :compare(..) { 20 } else { 3 }
 }
 
-const highest_seed = 4_294_967_295  // The most that `--seed` takes.
+fn Options.paper_request(self) -> PaperRequest {
+  claim result.stocks == @stocks and result.first_seed == @seed
+  claim result.per_stock == @papers_per_stock()
 
-fn Options.last_seed(self) -> Int { Int(@seed) + @sheet_count() - 1 }
-
-// If the command names no stock, it asks for all of them.
-spec fn Options.asks_for(self, paper: Paper) -> Bool {
-  (@stocks.size == 0 or @stocks.has(paper.stock)) and @seed <= paper.seed < @seed + @sheet_count()
-}
-
-// The papers go stock by stock from the tightest, and then by seed, with none repeated.
-spec fn are_in_order(papers: [Paper]) -> Bool {
-  every later, b in papers {
-    every a in papers[..later] {
-      Int(a.stock) < Int(b.stock) or (a.stock == b.stock and a.seed < b.seed)
-    }
-  }
-}
-
-fn Options.papers(self) -> List<Paper> {
-  proved require @last_seed() <= highest_seed
-  claim every paper: Paper { result.has(paper) == @asks_for(paper) }
-  claim are_in_order(result)
-
-  // With no papers, every size would pass.
-  claim result.size > 0
-
-  // `--seed` can name each of them, so any paper in a report can be looked at.
-  claim every paper in result { u32.of(paper.seed) is not none }
-
-  var papers = List<Paper>()
-  for position, stock in Stock.all {
-    if not @stocks.is_empty() and not @stocks.has(stock) { continue }
-    for sheet in 0..@sheet_count() {
-      invariant every paper: Paper {
-        papers.has(paper)
-          == (@asks_for(paper)
-            and (Int(paper.stock) < position
-              or (paper.stock == stock and paper.seed < @seed + sheet)))
-      }
-
-      papers.push(Paper { stock, seed: Int(@seed) + sheet })
-    }
-  }
-
-  prove @asks_for(Paper { stock: @stocks.first() else :book, seed: @seed })
-  papers
+  PaperRequest { stocks: @stocks, first_seed: @seed, per_stock: @papers_per_stock() }
 }
 
 fn find_letter(all: [Letter], name: Str) -> Letter {
@@ -143,31 +100,20 @@ fn check_fit(letter: Str, variants: [Variant], size: Points) {
   }
 }
 
-fn Survey.sizes(self) -> Sizes {
-  claim if @size_lists.size == 0 {
-    result == Sizes.usual()
-  } else {
-    every size: Points {
-      result.largest_first.has(size) == any list in @size_lists { list.largest_first.has(size) }
-    }
-  }
-
-  if @size_lists.is_empty() { return Sizes.usual() }
-  Sizes(@size_lists.flat_map(list => list.largest_first))
-}
-
 fn Survey.chosen_letters(self, all: [Letter]) -> List<Letter> {
   chosen = if @letters.is_empty() { all } else { @letters.map(name => find_letter(all, name)) }
-  largest = @sizes().largest_first[0]
+  largest = Sizes.combined(@size_lists).largest_first[0]
   for letter in chosen { check_fit(letter.name, letter.variants, largest) }
   chosen
 }
 
 fn rank(file: cli.File, survey: Survey, options: RankOptions, papers: [Paper]) {
-  claim before trials.score(_, sizes, _) { sizes == survey.sizes().largest_first }
+  claim before trials.score(_, sizes, _) {
+    sizes == Sizes.combined(survey.size_lists).largest_first
+  }
 
   chosen = survey.chosen_letters(read_letters(file))
-  asked = survey.sizes()
+  asked = Sizes.combined(survey.size_lists)
   io.write_stdout(rank_report.heading(papers))
   for letter in chosen {
     scores = trials.score(letter, asked.largest_first, papers)
@@ -194,11 +140,15 @@ fn CompareOptions.preferred_among(self, requested: [Letter]) -> Text? {
 }
 
 fn compare(file: cli.File, survey: Survey, options: CompareOptions, papers: [Paper]) {
-  claim before comparisons.compare(_, _, sizes, _) { sizes == survey.sizes() }
+  claim before comparisons.compare(_, _, sizes, _) { sizes == Sizes.combined(survey.size_lists) }
   claim before compare_report.choices_section(listed, _, _) {
     every choice in listed {
       choice.smallest
-        == trials.score_variant(choice.variant, survey.sizes().largest_first, papers).smallest
+        == trials.score_variant(
+          choice.variant,
+          Sizes.combined(survey.size_lists).largest_first,
+          papers,
+        ).smallest
     }
   }
 
@@ -209,7 +159,7 @@ fn compare(file: cli.File, survey: Survey, options: CompareOptions, papers: [Pap
   // A missing base or a mistyped preference is refused before anything is printed.
   bases = chosen.map(letter => options.base_of(letter))
   preferred = options.preferred_among(chosen)
-  asked = survey.sizes()
+  asked = Sizes.combined(survey.size_lists)
   io.write_stdout(compare_report.heading(papers))
   var choices = List<Choice>()
   for index, letter in chosen {
@@ -223,14 +173,15 @@ fn compare(file: cli.File, survey: Survey, options: CompareOptions, papers: [Pap
 
 fn run(options: Options) {
   // Every command tests on all the papers that were asked for.
-  claim before trials.score(_, _, papers) { papers == options.papers() }
-  claim before comparisons.compare(_, _, _, papers) { papers == options.papers() }
-  claim before views.printed_shapes(_, _, papers) { papers == options.papers() }
-  claim before views.soaking(_, _, _, papers) { papers == options.papers() }
+  claim before trials.score(_, _, papers) { papers == options.paper_request().papers() }
+  claim before comparisons.compare(_, _, _, papers) { papers == options.paper_request().papers() }
+  claim before views.printed_shapes(_, _, papers) { papers == options.paper_request().papers() }
+  claim before views.soaking(_, _, _, papers) { papers == options.paper_request().papers() }
 
-  if options.command is not :count(..) and options.last_seed() > highest_seed {
+  request = options.paper_request()
+  if options.command is not :count(..) and request.last_seed() > highest_seed {
     fail Refusal {
-      message: "--seed is too large: the last paper would be {options.last_seed()}, and seeds end at {highest_seed}",
+      message: "--seed is too large: the last paper would be {request.last_seed()}, and seeds end at {highest_seed}",
     }
   }
 
@@ -239,16 +190,16 @@ fn run(options: Options) {
     :show(file, name, size) => {
       letter = find_letter(read_letters(file), name)
       check_fit(letter.name, letter.variants, size)
-      io.write_stdout(views.printed_shapes(letter, size, options.papers()))
+      io.write_stdout(views.printed_shapes(letter, size, request.papers()))
     }
     :soak(file, name, variant, size) => {
       letter = find_letter(read_letters(file), name)
       named = find_variant(letter, variant)
       check_fit(letter.name, [named], size)
-      io.write_stdout(views.soaking(letter.name, named, size, options.papers()))
+      io.write_stdout(views.soaking(letter.name, named, size, request.papers()))
     }
-    :rank(file, survey, own) => rank(file, survey, own, options.papers())
-    :compare(file, survey, own) => compare(file, survey, own, options.papers())
+    :rank(file, survey, own) => rank(file, survey, own, request.papers())
+    :compare(file, survey, own) => compare(file, survey, own, request.papers())
   }
 }
 

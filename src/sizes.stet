@@ -29,6 +29,20 @@ pub fn Sizes.usual() -> Sizes {
   Sizes { largest_first: [12, 10, 9, 8, 7, 6.5, 6, 5.5, 5, 4.5, 4, 3.5, 3] }
 }
 
+// Adds up the lists of a repeated `--sizes`.
+pub fn Sizes.combined(lists: [Sizes]) -> Sizes {
+  claim if lists.size == 0 {
+    result == Sizes.usual()
+  } else {
+    every size: Points {
+      result.largest_first.has(size) == any list in lists { list.largest_first.has(size) }
+    }
+  }
+
+  if lists.is_empty() { return Sizes.usual() }
+  Sizes(lists.flat_map(list => list.largest_first))
+}
+
 pub fn Sizes.smallest(self) -> Points { @largest_first[@largest_first.size - 1] }
 
 Sizes is Shown {

@@ -2,7 +2,6 @@
 import unicode
 import ../cautions { Caution }
 import ../events { first_events }
-import ../faults
 import ../letters { Letter, Variant }
 import ../paper { Paper }
 import ../press { size_text }

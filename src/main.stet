@@ -4,13 +4,15 @@ import io
 import system
 import ./comparisons
 import ./font { Choice }
-import ./letters { Letter, Variant }
+import ./letters { Letter }
 import ./paper { Paper, Stock }
-import ./paper_requests { PaperRequest, PapersPerStock, highest_seed }
+import ./paper_requests { PaperRequest, PapersPerStock }
 import ./press { Points }
+import ./refusals { Refusal }
 import ./reports/compare_report
 import ./reports/count_report
 import ./reports/rank_report
+import ./selection
 import ./sizes { Sizes }
 import ./trials
 import ./views
@@ -57,9 +59,6 @@ Options is cli.Cli {
 Survey is cli.Cli { letters as "--letter NAME", size_lists as "--sizes LIST" }
 CompareOptions is cli.Cli { base as "--base NAME", prefer as "--prefer NAME" }
 
-// Something that the user has to put right before the command can run.
-type Refusal { message: Text }
-
 fn read_letters(file: cli.File) -> List<Letter> {
   text = io.read_text(file.path()) catch e { fail Refusal { message: "{e.unquoted()}" } }
   letters.parse(text) catch mistake {
@@ -79,64 +78,24 @@ fn Options.paper_request(self) -> PaperRequest {
   PaperRequest { stocks: @stocks, first_seed: @seed, per_stock: @papers_per_stock() }
 }
 
-fn find_letter(all: [Letter], name: Str) -> Letter {
-  wanted = letters.normal_name(name)
-  all.first_where(letter => letter.name == wanted)
-    else fail Refusal { message: "the file has no letter {name}" }
-}
-
-fn find_variant(letter: Letter, name: Str) -> Variant {
-  wanted = letters.normal_name(name)
-  letter.variants.first_where(variant => variant.name == wanted)
-    else fail Refusal { message: "{letter.name} has no variant {name}" }
-}
-
-fn check_fit(letter: Str, variants: [Variant], size: Points) {
-  for variant in variants {
-    if press.fits(variant, size) { continue }
-    fail Refusal {
-      message: "at {press.size_text(size)} pt, {letter} {variant.name} is over {press.longest_side_points} pt across, which is too large to simulate",
-    }
-  }
-}
-
-fn Survey.chosen_letters(self, all: [Letter]) -> List<Letter> {
-  chosen = if @letters.is_empty() { all } else { @letters.map(name => find_letter(all, name)) }
-  largest = Sizes.combined(@size_lists).largest_first[0]
-  for letter in chosen { check_fit(letter.name, letter.variants, largest) }
-  chosen
-}
+fn count(file: cli.File) { io.write_stdout(count_report.table(read_letters(file))) }
 
 fn rank(file: cli.File, survey: Survey, options: RankOptions, papers: [Paper]) {
   claim before trials.score(_, sizes, _) {
     sizes == Sizes.combined(survey.size_lists).largest_first
   }
 
-  chosen = survey.chosen_letters(read_letters(file))
+  requested = selection.requested_letters(read_letters(file), survey.letters)
   asked = Sizes.combined(survey.size_lists)
+  refusals.check_letters_fit(requested, asked.largest())
   io.write_stdout(rank_report.heading(papers))
-  for letter in chosen {
+  for letter in requested {
     scores = trials.score(letter, asked.largest_first, papers)
     io.write_stdout(rank_report.letter_section(letter, scores, papers))
     if not options.no_pictures {
       io.write_stdout("\n" + views.printed_shapes(letter, trials.deciding_size(scores), papers))
     }
   }
-}
-
-fn CompareOptions.base_of(self, letter: Letter) -> Variant {
-  if @base is some(name) { find_variant(letter, name) } else { letter.variants[0] }
-}
-
-// Returns the preferred name as the letters spell it. If none of them has it, it was mistyped.
-fn CompareOptions.preferred_among(self, requested: [Letter]) -> Text? {
-  name = try @prefer
-  wanted = letters.normal_name(name)
-  if not requested.any(letter => letter.variants.any(variant => variant.name == wanted)) {
-    fail Refusal { message: "no requested letter has a variant {name}" }
-  }
-
-  wanted
 }
 
 fn compare(file: cli.File, survey: Survey, options: CompareOptions, papers: [Paper]) {
@@ -153,22 +112,38 @@ fn compare(file: cli.File, survey: Survey, options: CompareOptions, papers: [Pap
   }
 
   all = read_letters(file)
-  names = Set.of(survey.chosen_letters(all).map(letter => letter.name))
-  chosen = all.filter(letter => names.has(letter.name))
+  requested = selection.requested_letters(all, survey.letters)
+  asked = Sizes.combined(survey.size_lists)
+  refusals.check_letters_fit(requested, asked.largest())
+
+  // So far, this refuses just as `rank` does. But a font has each letter once, in the file's order.
+  font_letters = selection.in_file_order(requested, all)
 
   // A missing base or a mistyped preference is refused before anything is printed.
-  bases = chosen.map(letter => options.base_of(letter))
-  preferred = options.preferred_among(chosen)
-  asked = Sizes.combined(survey.size_lists)
+  bases = font_letters.map(letter => selection.base_of(letter, options.base))
+  preferred = selection.preferred_among(font_letters, options.prefer)
   io.write_stdout(compare_report.heading(papers))
   var choices = List<Choice>()
-  for index, letter in chosen {
+  for index, letter in font_letters {
     comparison = comparisons.compare(letter, bases[index], asked, papers)
     if letter.variants.size > 1 { io.write_stdout(compare_report.letter_section(comparison)) }
     choices.push(Choice(letter.name, comparison.choice(preferred)))
   }
 
   io.write_stdout(compare_report.choices_section(choices, asked.smallest(), preferred))
+}
+
+fn show(file: cli.File, letter_name: Str, size: Points, papers: [Paper]) {
+  letter = selection.find_letter(read_letters(file), letter_name)
+  refusals.check_variants_fit(letter.name, letter.variants, size)
+  io.write_stdout(views.printed_shapes(letter, size, papers))
+}
+
+fn soak(file: cli.File, letter_name: Str, variant_name: Str, size: Points, papers: [Paper]) {
+  letter = selection.find_letter(read_letters(file), letter_name)
+  variant = selection.find_variant(letter, variant_name)
+  refusals.check_variants_fit(letter.name, [variant], size)
+  io.write_stdout(views.soaking(letter.name, variant, size, papers))
 }
 
 fn run(options: Options) {
@@ -179,27 +154,13 @@ fn run(options: Options) {
   claim before views.soaking(_, _, _, papers) { papers == options.paper_request().papers() }
 
   request = options.paper_request()
-  if options.command is not :count(..) and request.last_seed() > highest_seed {
-    fail Refusal {
-      message: "--seed is too large: the last paper would be {request.last_seed()}, and seeds end at {highest_seed}",
-    }
-  }
-
+  if options.command is not :count(..) { refusals.check_seeds(request) }
   match options.command {
-    :count(file) => io.write_stdout(count_report.table(read_letters(file)))
-    :show(file, name, size) => {
-      letter = find_letter(read_letters(file), name)
-      check_fit(letter.name, letter.variants, size)
-      io.write_stdout(views.printed_shapes(letter, size, request.papers()))
-    }
-    :soak(file, name, variant, size) => {
-      letter = find_letter(read_letters(file), name)
-      named = find_variant(letter, variant)
-      check_fit(letter.name, [named], size)
-      io.write_stdout(views.soaking(letter.name, named, size, request.papers()))
-    }
+    :count(file) => count(file)
     :rank(file, survey, own) => rank(file, survey, own, request.papers())
     :compare(file, survey, own) => compare(file, survey, own, request.papers())
+    :show(file, letter, size) => show(file, letter, size, request.papers())
+    :soak(file, letter, variant, size) => soak(file, letter, variant, size, request.papers())
   }
 }
 

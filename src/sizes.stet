@@ -43,6 +43,8 @@ pub fn Sizes.combined(lists: [Sizes]) -> Sizes {
   Sizes(lists.flat_map(list => list.largest_first))
 }
 
+pub fn Sizes.largest(self) -> Points { @largest_first[0] }
+
 pub fn Sizes.smallest(self) -> Points { @largest_first[@largest_first.size - 1] }
 
 Sizes is Shown {

@@ -4,9 +4,9 @@ import ./faults { Damage, Outcome }
 import ./helpers { fault, variant }
 import ./letters { Letter, Variant }
 import ./paper { Paper }
-import ./press { Points, size_text }
 import ./regions { Counts }
 import ./reports/rank_report
+import ./sizes { Points, size_text }
 import ./trials { Score }
 
 // A made-up trial, with these faults on each paper.

@@ -1,6 +1,7 @@
 import random
 import ./helpers { fault, picture, variant }
 import ./paper { Paper }
+import ./sizes { Points }
 
 // Inspects a made-up print, whose cells are the same size as the drawing's.
 fn outcome_of(drawing: Variant, shape: Bitmap) -> Outcome {
@@ -125,7 +126,7 @@ test "a drawing with many pieces and holes has just the faults that a plain coun
   expect found == plain_damage(regions.find(ink), regions.find(shape))
 }
 
-fn damage_in_print(drawing: Variant, size: press.Points) -> List<Damage> {
+fn damage_in_print(drawing: Variant, size: Points) -> List<Damage> {
   print = press.print(drawing, size, Paper { stock: :newsprint, seed: 1 })
   inspect(drawing, regions.find(drawing.ink), Scale(drawing, size), print).faults
     .map(each => each.damage)

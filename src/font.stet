@@ -1,7 +1,7 @@
 // Sums up the whole font, from the variant that was chosen for each letter.
 import ./letters { Variant }
 import ./paper { Paper }
-import ./press { Points }
+import ./sizes { Points }
 import ./trials { Score }
 
 // It leaves out the score's trials, so that a large font needn't keep the faults of all its prints.

@@ -1,4 +1,5 @@
 import ./helpers { variant }
+import ./sizes { Points }
 
 fn choices_of(sizes: [Points?]) -> List<Choice> {
   List.filled_by(sizes.size, i => Choice {

@@ -7,13 +7,12 @@ import ./font { Choice }
 import ./letters { Letter }
 import ./paper { Paper, Stock }
 import ./paper_requests { PaperRequest, PapersPerStock }
-import ./press { Points }
 import ./refusals { Refusal }
 import ./reports/compare_report
 import ./reports/count_report
 import ./reports/rank_report
 import ./selection
-import ./sizes { Sizes }
+import ./sizes { Points, Sizes }
 import ./trials
 import ./views
 

@@ -3,12 +3,7 @@ import ./grid { Bitmap, Cell, Grid }
 import ./letters { Variant }
 import ./paper { Paper, cells_per_point }
 import ./sheet { Ink, Sheet, full_film }
-
-// A print size, in points.
-pub type Points = Hundredths where it > 0
-pub type Hundredths = Decimal(2)
-
-pub fn size_text(size: Points) -> Text { size.text().without_trailing_zeros() }
+import ./sizes { Points }
 
 // A letter this wide or tall, which is two inches, already takes seven million cells of paper.
 pub const longest_side_points = 144

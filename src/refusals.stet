@@ -1,7 +1,8 @@
 // Refuses a command that asks for more than can be tested.
 import ./letters { Letter, Variant }
 import ./paper_requests { PaperRequest, highest_seed }
-import ./press { Points, size_text }
+import ./press
+import ./sizes { Points, size_text }
 
 // Something that the user has to put right before the command can run.
 pub data Refusal { message: Text }

@@ -1,5 +1,10 @@
-// The list of print sizes to test, as it's written on the command line.
-import ./press { Hundredths, Points, size_text }
+// Print sizes, and the list of them that a command tests.
+
+// A print size, in points.
+pub type Points = Hundredths where it > 0
+pub type Hundredths = Decimal(2)
+
+pub fn size_text(size: Points) -> Text { size.text().without_trailing_zeros() }
 
 pub type Sizes { pub readonly largest_first: List<Points> }
   // The report relies on this order to give each failure at its largest size.

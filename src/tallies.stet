@@ -1,7 +1,7 @@
 // Weighs a variant against the base on one stock, from the size that each survives to on each
 // sheet.
 import ./paper { Stock }
-import ./press { Points }
+import ./sizes { Points }
 import ./trials { is_better }
 
 // The sizes that the base and the variant survive to on the same sheet.

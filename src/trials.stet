@@ -3,8 +3,9 @@ import parallel
 import ./faults { Outcome }
 import ./letters { Letter, Variant }
 import ./paper { Paper }
-import ./press { Points, Scale }
+import ./press { Scale }
 import ./regions { Counts }
+import ./sizes { Points }
 
 // One variant at one size. There's an outcome for each test paper, in the papers' order.
 pub data Trial { size: Points, drawn: Counts, outcomes: List<Outcome> }

@@ -1,6 +1,7 @@
 import ./faults { Fault }
 import ./helpers { ring_lines, variant }
 import ./paper { Stock }
+import ./sizes { Points }
 
 const ring = Counts { pieces: 1, holes: 1 }
 const sound = Outcome { counts: ring, faults: [] }

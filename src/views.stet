@@ -2,11 +2,12 @@
 import unicode
 import ./letters { Letter, Variant }
 import ./paper { Paper }
-import ./press { Points, size_text }
+import ./press
 import ./regions
 import ./reports/wording { fault_text }
 import ./screen { Panel }
 import ./sheet { steps_to_dry }
+import ./sizes { Points, size_text }
 import ./trials { Trial }
 
 fn pass_or_fail(trial: Trial) -> Text {

@@ -4,8 +4,8 @@ import ../cautions
 import ../comparisons { Challenger, Comparison }
 import ../font { Choice }
 import ../paper { Paper }
-import ../press { Points }
 import ../regions
+import ../sizes { Points }
 import ./wording { paper_list, survival_text }
 
 pub fn heading(papers: [Paper]) -> Text { paper_list(papers) }

@@ -4,8 +4,8 @@ import ../cautions { Caution }
 import ../events { first_events }
 import ../letters { Letter, Variant }
 import ../paper { Paper }
-import ../press { size_text }
 import ../regions
+import ../sizes { size_text }
 import ../trials { Score, Trial }
 import ./wording { fault_text, paper_list, survival_text }
 

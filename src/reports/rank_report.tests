@@ -1,6 +1,6 @@
 import ../helpers { variant }
 import ../letters { Variant }
-import ../press { Hundredths, Points }
+import ../sizes { Hundredths, Points }
 
 // With only a few sizes, there are many ties. 0 stands for a variant that survives none.
 type Smallest = Int where 0 <= it <= 12

@@ -1,7 +1,7 @@
 // Phrases that the reports of several commands share.
 import ../faults { Fault }
 import ../paper { Paper }
-import ../press { Points, size_text }
+import ../sizes { Points, size_text }
 
 pub fn paper_list(papers: [Paper]) -> Text {
   stocks = papers.group_by(paper => paper.stock).map((stock, sheets) => {

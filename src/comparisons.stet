@@ -82,11 +82,11 @@ pub proof fn equal_prints_tie(stock: Stock, a: Score, b: Score, papers: [Paper])
 }
 
 pub fn compare(letter: Letter, base: Variant, sizes: Sizes, papers: [Paper]) -> Comparison {
-  claim result.base == trials.score_variant(base, sizes.largest_first, papers)
+  claim result.base == trials.score_variant(base, sizes, papers)
   claim every each in result.challengers {
     letter.variants.has(each.score.variant)
       and likeness.difference(base, each.score.variant) is none
-      and each.score == trials.score_variant(each.score.variant, sizes.largest_first, papers)
+      and each.score == trials.score_variant(each.score.variant, sizes, papers)
       and each == Challenger(result.base, each.score, sizes, papers)
   }
 
@@ -96,14 +96,14 @@ pub fn compare(letter: Letter, base: Variant, sizes: Sizes, papers: [Paper]) -> 
     }
   }
 
-  base_score = trials.score_variant(base, sizes.largest_first, papers)
+  base_score = trials.score_variant(base, sizes, papers)
   var left_out = List<(Text, Difference)>(), challengers = List<Challenger>()
   for variant in letter.variants {
     if variant.name == base.name { continue }
     if likeness.difference(base, variant) is some(reason) {
       left_out.push((variant.name, reason))
     } else {
-      score = trials.score_variant(variant, sizes.largest_first, papers)
+      score = trials.score_variant(variant, sizes, papers)
       challengers.push(Challenger(base_score, score, sizes, papers))
     }
   }

@@ -6,7 +6,7 @@ import ./letters { Letter, Variant }
 import ./paper { Paper }
 import ./regions { Counts }
 import ./reports/rank_report
-import ./sizes { Points, size_text }
+import ./sizes { Points, Sizes, size_text }
 import ./trials { Score }
 
 // A made-up trial, with these faults on each paper.
@@ -82,7 +82,7 @@ test "each gap that seals is reported once, at its own size and with its own pap
   (comb, gaps) = random_comb(edit rng)
   letter = Letter { name: "m", variants: [comb] }
   papers = List.filled_by(2, sheet => Paper { stock: :newsprint, seed: Int(seed) + sheet })
-  scores = trials.score(letter, [7, 5, 3.5], papers)
+  scores = trials.score(letter, Sizes([7, 5, 3.5]), papers)
   output = rank_report.letter_section(letter, scores, papers)
   seals = output.lines().filter(line => line.contains("a gap seals"))
   for columns in gaps {

@@ -1,7 +1,7 @@
 // Sums up the whole font, from the variant that was chosen for each letter.
 import ./letters { Variant }
 import ./paper { Paper }
-import ./sizes { Points }
+import ./sizes { Points, Sizes }
 import ./trials { Score }
 
 // It leaves out the score's trials, so that a large font needn't keep the faults of all its prints.
@@ -20,7 +20,9 @@ pub fn weakest_first(choices: [Choice]) -> List<Choice> {
     }
   }
 
-  choices.sorted_by(choice => if choice.smallest is some(size) { (1, -size.units) } else { (0, 0) })
+  var sorted = copy choices
+  sorted.sort_with((earlier, later) => trials.is_better(later.smallest, earlier.smallest))
+  sorted
 }
 
 // Returns the size that every choice survives to.
@@ -41,14 +43,14 @@ pub fn survives_to(choices: [Choice]) -> Points? {
 pub proof fn every_choice_passes(
   choices: [Choice],
   choice: Choice,
-  sizes: [Points],
-  at: Size,
+  sizes: Sizes,
+  size: Points,
   papers: [Paper],
 ) {
-  require choices.has(choice), at < sizes.size
+  require choices.has(choice), sizes.largest_first.has(size)
   require choice.smallest == trials.score_variant(choice.variant, sizes, papers).smallest
-  claim if survives_to(choices) is some(promised) and sizes[at] >= promised {
-    trials.run(choice.variant, sizes[at], papers).passes()
+  claim if survives_to(choices) is some(promised) and size >= promised {
+    trials.run(choice.variant, size, papers).passes()
   }
 }
 

@@ -1,5 +1,4 @@
 import ./helpers { variant }
-import ./sizes { Points }
 
 fn choices_of(sizes: [Points?]) -> List<Choice> {
   List.filled_by(sizes.size, i => Choice {

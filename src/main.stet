@@ -80,16 +80,14 @@ fn Options.paper_request(self) -> PaperRequest {
 fn count(file: cli.File) { io.write_stdout(count_report.table(read_letters(file))) }
 
 fn rank(file: cli.File, survey: Survey, options: RankOptions, papers: [Paper]) {
-  claim before trials.score(_, sizes, _) {
-    sizes == Sizes.combined(survey.size_lists).largest_first
-  }
+  claim before trials.score(_, sizes, _) { sizes == Sizes.combined(survey.size_lists) }
 
   requested = selection.requested_letters(read_letters(file), survey.letters)
   asked = Sizes.combined(survey.size_lists)
   refusals.check_letters_fit(requested, asked.largest())
   io.write_stdout(rank_report.heading(papers))
   for letter in requested {
-    scores = trials.score(letter, asked.largest_first, papers)
+    scores = trials.score(letter, asked, papers)
     io.write_stdout(rank_report.letter_section(letter, scores, papers))
     if not options.no_pictures {
       io.write_stdout("\n" + views.printed_shapes(letter, trials.deciding_size(scores), papers))
@@ -102,11 +100,7 @@ fn compare(file: cli.File, survey: Survey, options: CompareOptions, papers: [Pap
   claim before compare_report.choices_section(listed, _, _) {
     every choice in listed {
       choice.smallest
-        == trials.score_variant(
-          choice.variant,
-          Sizes.combined(survey.size_lists).largest_first,
-          papers,
-        ).smallest
+        == trials.score_variant(choice.variant, Sizes.combined(survey.size_lists), papers).smallest
     }
   }
 

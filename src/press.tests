@@ -2,7 +2,6 @@ import random
 import ./helpers { variant }
 import ./letters { Em }
 import ./paper { Stock }
-import ./sizes { Points }
 
 const newsprint = Paper { stock: :newsprint, seed: 1 }
 

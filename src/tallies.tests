@@ -1,5 +1,3 @@
-import ./sizes { Points }
-
 fn sheets_of(count: Size, base: Points?, variant: Points?) -> List<Pair> {
   List.filled(count, Pair { base, variant })
 }

@@ -5,7 +5,7 @@ import ./letters { Letter, Variant }
 import ./paper { Paper }
 import ./press { Scale }
 import ./regions { Counts }
-import ./sizes { Points }
+import ./sizes { Points, Sizes }
 
 // One variant at one size. There's an outcome for each test paper, in the papers' order.
 pub data Trial { size: Points, drawn: Counts, outcomes: List<Outcome> }
@@ -86,6 +86,7 @@ fn smallest_safe_size(trials: [Trial]) -> Points? {
 
 // `smallest` is none if the variant fails at the largest size.
 pub data Score { variant: Variant, trials: List<Trial>, smallest: Points? }
+  where every i in 1..trials.size { trials[i - 1].size > trials[i].size }
 
 // Surviving any size is better than surviving none.
 spec fn survives_smaller(a: Score, b: Score) -> Bool {
@@ -129,7 +130,7 @@ pub fn Score.smallest_on(self, paper: Size) -> Points? {
 // Going sheet by sheet gives just what ranking on that paper alone would.
 pub proof fn one_sheet_agrees_with_rank(
   variant: Variant,
-  sizes: [Points],
+  sizes: Sizes,
   papers: [Paper],
   at: Size,
   together: Score,
@@ -186,32 +187,35 @@ fn best_first(scores: [Score]) -> List<Score> {
   scores.sorted_by(each => each.rank_among(scores))
 }
 
-pub fn score_variant(variant: Variant, sizes: [Points], papers: [Paper]) -> Score {
-  claim result.variant == variant and result.trials.size == sizes.size
-  claim every i, size in sizes { is_trial_of(result.trials[i], variant, size, papers) }
+pub fn score_variant(variant: Variant, sizes: Sizes, papers: [Paper]) -> Score {
+  claim result.variant == variant and result.trials.size == sizes.largest_first.size
+  claim every i, size in sizes.largest_first {
+    is_trial_of(result.trials[i], variant, size, papers)
+  }
+
   claim is_smallest_survived(result.smallest, result.trials)
 
   // A designer is never told that a size is safe if a paper changes a count there or above it.
   claim if result.smallest is some(smallest) {
-    every size in sizes {
+    every size in sizes.largest_first {
       if size >= smallest { keeps_counts(variant, size, papers) }
     }
   }
 
-  trials = parallel.map(sizes, size => run(variant, size, papers))
+  trials = parallel.map(sizes.largest_first, size => run(variant, size, papers))
   Score { variant, smallest: smallest_safe_size(trials), trials }
 }
 
 // Returns the variants' scores, best first. Equals stay in the order of the file.
-pub fn score(letter: Letter, sizes: [Points], papers: [Paper]) -> List<Score> {
+pub fn score(letter: Letter, sizes: Sizes, papers: [Paper]) -> List<Score> {
   // Each variant has one score, which is its own.
   spec in_file_order = letter.variants.map(variant => score_variant(variant, sizes, papers))
   claim is_permutation(result, in_file_order)
 
   // Every size is tried on every paper, and no variant is credited with a size below a failure.
   claim every each in result {
-    each.trials.size == sizes.size and every i in 0..sizes.size {
-      each.trials[i].size == sizes[i] and each.trials[i].outcomes.size == papers.size
+    each.trials.size == sizes.largest_first.size and every i in 0..sizes.largest_first.size {
+      each.trials[i].size == sizes.largest_first[i] and each.trials[i].outcomes.size == papers.size
     }
   }
 
@@ -232,8 +236,7 @@ pub fn harshest_paper(trials: [Trial]) -> Size {
 }
 
 // Returns the size that's most worth a look. That's the smallest that the winner survives, or if
-// they all survive that, the one where they fail. `scores` has the best first, and each has its
-// largest size first.
+// they all survive that, the one where they fail. `scores` has the best first.
 pub fn deciding_size(scores: [Score]) -> Points {
   winner = scores[0]
   if winner.smallest is some(size) and scores.any(each => winner.beats(each)) { return size }

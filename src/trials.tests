@@ -1,7 +1,6 @@
 import ./faults { Fault }
 import ./helpers { ring_lines, variant }
 import ./paper { Stock }
-import ./sizes { Points }
 
 const ring = Counts { pieces: 1, holes: 1 }
 const sound = Outcome { counts: ring, faults: [] }
@@ -47,7 +46,7 @@ test "a wider hole survives smaller, and a copy of a variant does exactly as wel
     Variant { ..narrow, name: "twin" },
   ]
   papers: List<Paper> = [Paper { stock: :coated, seed: 1 }, Paper { stock: :newsprint, seed: 2 }]
-  scores = score(Letter { name: "o", variants }, [12, 5, 1], papers)
+  scores = score(Letter { name: "o", variants }, Sizes([12, 5, 1]), papers)
   expect scores.map(each => each.variant.name) == ["wide", "narrow", "twin"]
   expect scores[0].smallest == 5 and scores[1].smallest == 12
   expect scores[1].trials == scores[2].trials
@@ -59,7 +58,7 @@ test "each of many variants is scored on its own drawing, and on every paper" {
   variants = letters.parse("em 20\n{rings.join("")}")[0].variants
   sizes: List<Points> = [6, 4, 3, 2, 1.5]
   papers = List.filled_by(5, seed => Paper { stock: Stock.all[seed % 3], seed })
-  scores = score(Letter { name: "o", variants }, sizes, papers)
+  scores = score(Letter { name: "o", variants }, Sizes(sizes), papers)
   expect scores.map(each => each.variant.name) == ["9", "5", "4", "3", "2", "1"]
   expect scores.map(each => each.smallest) == [1.5, 2, 3, 4, 6, none]
   for each in scores {

@@ -77,7 +77,7 @@ pub fn notes(letter: Letter) -> Text {
   text
 }
 
-// `scores` are the letter's, best first, and each has its largest size first.
+// `scores` are the letter's, best first.
 pub fn letter_section(letter: Letter, scores: [Score], papers: [Paper]) -> Text {
   title = "\n== {letter.name}: {regions.find(letter.variants[0].ink).counts()} ==\n{notes(letter)}"
   var sections: List<Text> = [title, ranking_table(scores)]

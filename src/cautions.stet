@@ -1,11 +1,8 @@
 // Decides which notes a variant earns in `rank`.
+import ./gaps
 import ./letters { Letter, Variant }
 import ./likeness { Difference }
-import ./regions { Regions }
-
-pub fn has_untested_gap(variant: Variant, drawn: Regions) -> Bool {
-  variant.gaps.is_empty() and drawn.has_open_gap()
-}
+import ./regions
 
 // A reason that a variant's rank may not mean what it seems to.
 pub type Caution = differs(Difference) | untested_gap | fewer_gaps(than: Text)
@@ -21,7 +18,7 @@ pub fn earned_by(variant: Variant, letter: Letter) -> List<Caution> {
   differences = likeness.differences(letter.variants[0], variant, drawn)
   var found = List<Caution>()
   if differences.has(:counts) { found.push(:differs(:counts)) }
-  if has_untested_gap(variant, drawn) {
+  if gaps.has_untested_gap(variant.gaps, drawn) {
     found.push(:untested_gap)
   } else if letter.variants.first_where(other => other.gaps.size > variant.gaps.size)
       is some(other) {

@@ -7,8 +7,8 @@ import ./regions
 // How many cells of a drawing span the point size. The limit is OpenType's.
 pub type Em = Int where 1 <= it <= 16_384
 
-// One drawing of a letter. Each gap is a group of marked cells that touch, and all of them have to
-// stay white in print.
+// One drawing of a letter. Each gap is a group of marks that `gaps.find_marked` has joined, and all
+// of them have to stay white in print.
 pub data Variant { name: Text, em: Em, ink: Bitmap, gaps: List<List<Cell>> }
 
 pub data Letter { name: Text, variants: List<Variant> }
@@ -64,7 +64,7 @@ fn Draft.variant_drawn(self) -> Variant {
   }
 
   ink = @cells_with('#')
-  Variant { name: @variant, em: @em, gaps: gaps.find(@cells_with('+'), ink), ink }
+  Variant { name: @variant, em: @em, gaps: gaps.find_marked(@cells_with('+'), ink), ink }
 }
 
 fn Reader.finish_draft(edit self) {

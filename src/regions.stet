@@ -12,8 +12,9 @@ Counts is Shown {
 // A piece of ink, a hole, or the white around the letter. Its cells are in the framed picture.
 pub data Region { is_ink: Bool, cells: List<Cell> }
 
-// A region's label is its position in `all`.
-pub type Regions { pub readonly all: List<Region>, labels: Grid<Int> }
+// A region's label is its position in `all`, and `labels` has one for each cell of the framed
+// picture.
+pub type Regions { pub readonly all: List<Region>, pub readonly labels: Grid<Int> }
 
 // The label of the white around the letter.
 pub const outside = 0
@@ -340,22 +341,6 @@ pub fn Regions.counts(self) -> Counts {
     pieces: @all.count(region => region.is_ink),
     holes: @all[outside + 1..].count(region => not region.is_ink),
   }
-}
-
-// Whether these labels, along a row or a column, have the outside between two parts of one piece.
-fn crosses_open_gap(take line: List<Int>) -> Bool {
-  line.dedup()
-  for i in 1..line.size - 1 {
-    if line[i] == outside and line[i - 1] == line[i + 1] { return true }
-  }
-
-  false
-}
-
-// An open gap, such as the one between the stems of an n, can fill without changing either count.
-pub fn Regions.has_open_gap(self) -> Bool {
-  columns = List.filled_by(@labels.width, x => @labels.rows.map(row => row[x]))
-  @labels.rows.any(row => crosses_open_gap(row)) or columns.any(column => crosses_open_gap(column))
 }
 
 // Returns the cells of a piece or a hole in the picture that was passed to `find`, top left first.

@@ -1,8 +1,8 @@
 // Words the results of `compare`.
 import unicode
-import ../cautions
 import ../comparisons { Challenger, Comparison }
 import ../font { Choice }
+import ../gaps
 import ../paper { Paper }
 import ../regions
 import ../sizes { Points }
@@ -58,7 +58,7 @@ fn unused_line(all: [Choice], preferred: Text?) -> Text {
 
 fn untested_line(all: [Choice]) -> Text {
   untested =
-    all.filter(each => cautions.has_untested_gap(each.variant, regions.find(each.variant.ink)))
+    all.filter(each => gaps.has_untested_gap(each.variant.gaps, regions.find(each.variant.ink)))
   if untested.is_empty() { return "" }
   "Open gaps are untested in {untested.map(choice => choice.letter).join(", ")}.\n"
 }

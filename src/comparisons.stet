@@ -50,7 +50,7 @@ fn Challenger.new(base: Score, take score: Score, sizes: Sizes, papers: [Paper])
     tallies: stocks.map(
       stock => Tally(stock, pairs_on(stock, base, score, papers), sizes.smallest())
     ),
-    sizes_survived: List.filled_by(papers.size, paper => score.sizes_survived_on(paper)).sum(),
+    sizes_survived: List.filled_by(papers.size, at => score.sizes_survived_on(at)).sum(),
     score,
   }
 }

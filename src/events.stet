@@ -4,7 +4,7 @@ import ./grid { Bitmap }
 import ./trials { Trial }
 
 // A fault, with the positions of the first trial and paper that show it.
-pub data Event { fault: Fault, trial: Size, paper: Size }
+pub data Event { fault: Fault, trial_index: Size, paper_index: Size }
 
 // A gap seals at a slightly different place on every paper, so two new holes are one event if the
 // drawing has only white between them.
@@ -30,25 +30,27 @@ spec fn stands_for(event: Event, fault: Fault, drawing: Bitmap) -> Bool {
 // Each event really happened where it says, and none repeats an earlier one.
 spec fn are_real_and_distinct(events: [Event], trials: [Trial], drawing: Bitmap) -> Bool {
   every later, event in events {
-    event.trial < trials.size
-      and event.paper < trials[event.trial].outcomes.size
-      and trials[event.trial].outcomes[event.paper].faults.has(event.fault)
+    event.trial_index < trials.size
+      and event.paper_index < trials[event.trial_index].outcomes.size
+      and trials[event.trial_index].outcomes[event.paper_index].faults.has(event.fault)
       and every earlier in 0..later { not stands_for(events[earlier], event.fault, drawing) }
   }
 }
 
 // Each of these faults has an event, in the trial at this position or an earlier one.
-spec fn reports_by(events: [Event], faults: [Fault], trial: Int, drawing: Bitmap) -> Bool {
+spec fn reports_by(events: [Event], faults: [Fault], trial_index: Int, drawing: Bitmap) -> Bool {
   every fault in faults {
-    any event in events { stands_for(event, fault, drawing) and event.trial <= trial }
+    any event in events {
+      stands_for(event, fault, drawing) and event.trial_index <= trial_index
+    }
   }
 }
 
 // The first `count` trials have all their faults reported.
 spec fn covers(events: [Event], trials: [Trial], count: Int, drawing: Bitmap) -> Bool {
-  every position, trial in trials {
+  every trial_index, trial in trials {
     every outcome in trial.outcomes {
-      if position < count { reports_by(events, outcome.faults, position, drawing) }
+      if trial_index < count { reports_by(events, outcome.faults, trial_index, drawing) }
     }
   }
 }
@@ -59,20 +61,20 @@ pub fn first_events(trials: [Trial], drawing: Bitmap) -> List<Event> {
   claim covers(result, trials, trials.size, drawing)
 
   var events = List<Event>()
-  for position, trial in trials {
-    invariant every event in events { event.trial <= position }
+  for trial_index, trial in trials {
+    invariant every event in events { event.trial_index <= trial_index }
 
-    for paper, outcome in trial.outcomes {
-      invariant every event in events { event.trial <= position }
+    for paper_index, outcome in trial.outcomes {
+      invariant every event in events { event.trial_index <= trial_index }
 
       // Events are only added, so the faults on earlier papers stay reported.
-      invariant every done in 0..paper {
-        reports_by(events, trial.outcomes[done].faults, position, drawing)
+      invariant every done in 0..paper_index {
+        reports_by(events, trial.outcomes[done].faults, trial_index, drawing)
       }
 
       for fault in outcome.faults {
         if events.any(earlier => earlier.includes(fault, drawing)) { continue }
-        events.push(Event { fault, trial: position, paper })
+        events.push(Event { fault, trial_index, paper_index })
       }
     }
   }

@@ -81,7 +81,7 @@ test "each gap that seals is reported once, at its own size and with its own pap
   var rng = random.new(Int(seed))
   (comb, gaps) = random_comb(edit rng)
   letter = Letter { name: "m", variants: [comb] }
-  papers = List.filled_by(2, sheet => Paper { stock: :newsprint, seed: Int(seed) + sheet })
+  papers = List.filled_by(2, offset => Paper { stock: :newsprint, seed: Int(seed) + offset })
   scores = trials.score(letter, Sizes([7, 5, 3.5]), papers)
   output = rank_report.letter_section(letter, scores, papers)
   seals = output.lines().filter(line => line.contains("a gap seals"))

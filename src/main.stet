@@ -18,9 +18,9 @@ import ./views
 
 // Soaks ink from letter shapes into paper, and finds how small each variant survives.
 data Options {
-  stocks: List<Stock>,      // only this kind of paper
-  sheets: PapersPerStock?,  // how many papers of each stock (3 by default, or 20 for compare)
-  seed: u32 = 1,            // the seed of each stock's first paper; the others count up from it
+  stocks: List<Stock>,         // only this kind of paper
+  per_stock: PapersPerStock?,  // how many papers of each stock (3 by default, or 20 for compare)
+  seed: u32 = 1,               // the seed of each stock's first paper; the others count up from it
   command: Command,
 }
 
@@ -52,7 +52,7 @@ data CompareOptions {
 }
 
 Options is cli.Cli {
-  stocks as "--stock", sheets as "--sheets N", seed as "--seed N", command as "COMMAND"
+  stocks as "--stock", per_stock as "--sheets N", seed as "--seed N", command as "COMMAND"
 }
 
 Survey is cli.Cli { letters as "--letter NAME", size_lists as "--sizes LIST" }
@@ -67,7 +67,7 @@ fn read_letters(file: cli.File) -> List<Letter> {
 
 // A verdict needs more papers than a rank, to tell a working trap from luck.
 fn Options.papers_per_stock(self) -> PapersPerStock {
-  @sheets else if @command is :compare(..) { 20 } else { 3 }
+  @per_stock else if @command is :compare(..) { 20 } else { 3 }
 }
 
 fn Options.paper_request(self) -> PaperRequest {

@@ -41,26 +41,26 @@ spec fn leads_clearly(ahead: Int, behind: Int) -> Bool {
 }
 
 // `smallest_tried` is the last of the print sizes, so whatever survives to it passes them all.
-pub fn Tally.new(stock: Stock, sheets: [Pair], smallest_tried: Points) -> Tally {
+pub fn Tally.new(stock: Stock, pairs: [Pair], smallest_tried: Points) -> Tally {
   claim result.stock == stock
-  claim result.wins == sheets.count(sheet => is_better(sheet.variant, sheet.base))
-  claim result.losses == sheets.count(sheet => is_better(sheet.base, sheet.variant))
-  claim result.ties == sheets.count(sheet => sheet.base == sheet.variant)
+  claim result.wins == pairs.count(pair => is_better(pair.variant, pair.base))
+  claim result.losses == pairs.count(pair => is_better(pair.base, pair.variant))
+  claim result.ties == pairs.count(pair => pair.base == pair.variant)
   claim (result.verdict == :helps) == leads_clearly(result.wins, result.losses)
   claim (result.verdict == :hurts) == leads_clearly(result.losses, result.wins)
-  claim (result.verdict == :both_pass) == every sheet in sheets {
-    sheet.base == smallest_tried and sheet.variant == smallest_tried
+  claim (result.verdict == :both_pass) == every pair in pairs {
+    pair.base == smallest_tried and pair.variant == smallest_tried
   }
 
   // A few lucky sheets never decide a verdict.
   claim if result.verdict == :helps { result.wins >= result.losses + 5 }
   claim if result.verdict == :hurts { result.losses >= result.wins + 5 }
 
-  wins = sheets.count(sheet => is_better(sheet.variant, sheet.base))
-  losses = sheets.count(sheet => is_better(sheet.base, sheet.variant))
+  wins = pairs.count(pair => is_better(pair.variant, pair.base))
+  losses = pairs.count(pair => is_better(pair.base, pair.variant))
   verdict: Verdict = if is_clear_lead(wins, losses) {
     if wins > losses { :helps } else { :hurts }
-  } else if sheets.all(sheet => sheet.base == smallest_tried and sheet.variant == smallest_tried) {
+  } else if pairs.all(pair => pair.base == smallest_tried and pair.variant == smallest_tried) {
     :both_pass
   } else {
     :unclear
@@ -69,10 +69,10 @@ pub fn Tally.new(stock: Stock, sheets: [Pair], smallest_tried: Points) -> Tally 
   Tally {
     stock,
     wins,
-    ties: sheets.size - wins - losses,
+    ties: pairs.size - wins - losses,
     losses,
-    was: median_size(sheets.map(sheet => sheet.base)),
-    now: median_size(sheets.map(sheet => sheet.variant)),
+    was: median_size(pairs.map(pair => pair.base)),
+    now: median_size(pairs.map(pair => pair.variant)),
     verdict,
   }
 }
@@ -88,10 +88,10 @@ pub spec fn mirrors(a: Tally, b: Tally) -> Bool {
 
 pub proof fn swapped_pairs_mirror(
   stock: Stock,
-  sheets: [Pair],
+  pairs: [Pair],
   swapped: [Pair],
   smallest_tried: Points,
 ) {
-  require swapped == sheets.map(sheet => Pair { base: sheet.variant, variant: sheet.base })
-  claim mirrors(Tally(stock, sheets, smallest_tried), Tally(stock, swapped, smallest_tried))
+  require swapped == pairs.map(pair => Pair { base: pair.variant, variant: pair.base })
+  claim mirrors(Tally(stock, pairs, smallest_tried), Tally(stock, swapped, smallest_tried))
 }

@@ -1,4 +1,4 @@
-fn sheets_of(count: Size, base: Points?, variant: Points?) -> List<Pair> {
+fn pairs_of(count: Size, base: Points?, variant: Points?) -> List<Pair> {
   List.filled(count, Pair { base, variant })
 }
 
@@ -14,15 +14,15 @@ test "a lead has to be more than luck would give, however many sheets tie" {
     (0, 0, :unclear),
   )
   ties = each(1, 100)
-  sheets = sheets_of(wins, none, 9) + sheets_of(ties, none, none) + sheets_of(losses, 4, 6)
-  tally = Tally(:book, sheets, 4)
+  pairs = pairs_of(wins, none, 9) + pairs_of(ties, none, none) + pairs_of(losses, 4, 6)
+  tally = Tally(:book, pairs, 4)
   expect (tally.wins, tally.ties, tally.losses, tally.verdict) == (wins, ties, losses, verdict)
 }
 
 test "both pass only if neither fails any size on any sheet" {
-  passing = sheets_of(9, 4, 4)
+  passing = pairs_of(9, 4, 4)
   expect Tally(:book, passing, 4).verdict == :both_pass
-  odd_one = each(sheets_of(1, 4, 6), sheets_of(1, 6, 4), sheets_of(1, 6, 6))
+  odd_one = each(pairs_of(1, 4, 6), pairs_of(1, 6, 4), pairs_of(1, 6, 6))
   expect Tally(:book, passing + odd_one, 4).verdict == :unclear
 }
 
@@ -30,6 +30,6 @@ test "was and now are the smallest sizes survived on at least half of the sheets
   expect median_size([6]) == 6 and median_size([none]) == none
   expect median_size([9, 4, 6]) == 6 and median_size([9, 4, 6, 5]) == 5
   expect median_size([none, 4]) == 4 and median_size([none, 4, none]) == none
-  tally = Tally(:book, sheets_of(2, 9, 6) + sheets_of(1, 4, 4), 4)
+  tally = Tally(:book, pairs_of(2, 9, 6) + pairs_of(1, 4, 4), 4)
   expect tally.was == 9 and tally.now == 6
 }

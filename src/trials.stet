@@ -104,27 +104,27 @@ pub fn is_better(survived: Points?, other: Points?) -> Bool {
 
 fn Score.beats(self, other: Score) -> Bool { is_better(@smallest, other.smallest) }
 
-fn Score.trials_on(self, paper: Size) -> List<Trial> {
+fn Score.trials_on(self, paper_index: Size) -> List<Trial> {
   claim result.size == @trials.size
   claim every i, trial in @trials {
     result[i].size == trial.size
       and result[i].drawn == trial.drawn
       and result[i].outcomes.size == 1
-      and result[i].outcomes[0] == trial.outcomes[paper]
+      and result[i].outcomes[0] == trial.outcomes[paper_index]
   }
 
   @trials.map(trial => Trial {
     size: trial.size,
     drawn: trial.drawn,
-    outcomes: [trial.outcomes[paper]],
+    outcomes: [trial.outcomes[paper_index]],
   })
 }
 
 // Returns the size that the variant survives to on the paper at this position alone.
-pub fn Score.smallest_on(self, paper: Size) -> Points? {
-  claim is_smallest_survived(result, @trials_on(paper))
+pub fn Score.smallest_on(self, paper_index: Size) -> Points? {
+  claim is_smallest_survived(result, @trials_on(paper_index))
 
-  smallest_safe_size(@trials_on(paper))
+  smallest_safe_size(@trials_on(paper_index))
 }
 
 // Going sheet by sheet gives just what ranking on that paper alone would.
@@ -132,21 +132,21 @@ pub proof fn one_sheet_agrees_with_rank(
   variant: Variant,
   sizes: Sizes,
   papers: [Paper],
-  at: Size,
+  paper_index: Size,
   together: Score,
   alone: Score,
 ) {
-  require at < papers.size
+  require paper_index < papers.size
   require together == score_variant(variant, sizes, papers)
-  require alone == score_variant(variant, sizes, [papers[at]])
-  claim if together.smallest_on(at) returns size { size == alone.smallest }
+  require alone == score_variant(variant, sizes, [papers[paper_index]])
+  claim if together.smallest_on(paper_index) returns size { size == alone.smallest }
 
-  if together.trials_on(at) returns cut { prove cut == alone.trials }
+  if together.trials_on(paper_index) returns cut { prove cut == alone.trials }
 }
 
 // Counts the sizes that the variant survives on the paper at this position.
-pub fn Score.sizes_survived_on(self, paper: Size) -> Size {
-  smallest = @smallest_on(paper) else return 0
+pub fn Score.sizes_survived_on(self, paper_index: Size) -> Size {
+  smallest = @smallest_on(paper_index) else return 0
   @trials.count(trial => trial.size >= smallest)
 }
 
@@ -227,9 +227,9 @@ pub fn score(letter: Letter, sizes: Sizes, papers: [Paper]) -> List<Score> {
 
 // Returns the position of the paper on which the most of these trials go wrong. Of equals it takes
 // the last, since the stocks run from the tightest to the most open.
-pub fn harshest_paper(trials: [Trial]) -> Size {
-  damage = List.filled_by(trials[0].outcomes.size, paper => {
-    (trials.count(trial => not is_sound(trial.outcomes[paper], trial.drawn)), paper)
+pub fn harshest_paper_index(trials: [Trial]) -> Size {
+  damage = List.filled_by(trials[0].outcomes.size, paper_index => {
+    (trials.count(trial => not is_sound(trial.outcomes[paper_index], trial.drawn)), paper_index)
   })
 
   damage.find_max_by(each => each) else panic("there's at least one paper")

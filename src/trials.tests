@@ -74,8 +74,8 @@ test "each of many variants is scored on its own drawing, and on every paper" {
 test "the harshest paper is the one that spoils the most prints, or else the last" {
   first = Trial { size: 5, drawn: ring, outcomes: [filled, filled, sound] }
   second = Trial { size: 5, drawn: ring, outcomes: [filled, sound, sound] }
-  expect harshest_paper([first, second]) == 0
-  expect harshest_paper([first]) == 1
+  expect harshest_paper_index([first, second]) == 0
+  expect harshest_paper_index([first]) == 1
 }
 
 fn failing_below(limit: Points) -> Score {
@@ -103,6 +103,6 @@ test "on one paper, a lucky pass doesn't count, and nor does another paper's fai
     Trial { size: 4, drawn: ring, outcomes: [sound, sound, sound] },
   ]
   score = Score { variant: variant(1, "#"), trials, smallest: none }
-  expect List.filled_by(3, paper => score.smallest_on(paper)) == [4, 8, none]
-  expect List.filled_by(3, paper => score.sizes_survived_on(paper)) == [3, 1, 0]
+  expect List.filled_by(3, paper_index => score.smallest_on(paper_index)) == [4, 8, none]
+  expect List.filled_by(3, paper_index => score.sizes_survived_on(paper_index)) == [3, 1, 0]
 }

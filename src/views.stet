@@ -20,7 +20,7 @@ pub fn printed_shapes(letter: Letter, size: Points, papers: [Paper]) -> Text {
   claim before trials.run(_, _, tried) { tried == papers }
 
   results = letter.variants.map(variant => trials.run(variant, size, papers))
-  harshest = trials.harshest_paper(results)
+  harshest = trials.harshest_paper_index(results)
   var panels = List<Panel>(), findings = ""
   for index, variant in letter.variants {
     trial = results[index]
@@ -43,7 +43,7 @@ const snapshot_steps = [0, 4, 8, 16, 32, steps_to_dry]
 pub fn soaking(letter: Str, variant: Variant, size: Points, papers: [Paper]) -> Text {
   claim before trials.run(_, _, tried) { tried == papers }
 
-  paper = papers[trials.harshest_paper([trials.run(variant, size, papers)])]
+  paper = papers[trials.harshest_paper_index([trials.run(variant, size, papers)])]
   var inked = press.stamp(variant, size, paper), panels = List<Panel>()
   var ledger: List<List<Text>> = [["step", "wet", "dried", "total"]]
   for step in snapshot_steps {

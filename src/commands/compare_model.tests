@@ -17,15 +17,15 @@ fn survived_in(ranking: Str, variant: Str) -> Int {
   model_sizes.find(row[2]).map(position => position + 1) else 0
 }
 
-fn survived_on_half(sheets: [Int]) -> Int {
+fn survived_on_half(by_paper: [Int]) -> Int {
   var most = 0
-  while 2 * sheets.count(survived => survived > most) >= sheets.size { most += 1 }
+  while 2 * by_paper.count(survived => survived > most) >= by_paper.size { most += 1 }
   most
 }
 
 // Returns the verdict, and the words of its row from the wins on.
 fn plain_row(base: [Int], variant: [Int]) -> (Text, Text) {
-  leads = List.filled_by(base.size, sheet => variant[sheet] - base[sheet])
+  leads = List.filled_by(base.size, at => variant[at] - base[at])
   (wins, ties, losses) =
     (leads.count(n => n > 0), leads.count(n => n == 0), leads.count(n => n < 0))
   var verdict = "unclear"
@@ -50,7 +50,7 @@ fn plain_changes(a: Int, b: Int) -> Int {
 
 // Returns the letter's row among the choices, and the line on the font's size.
 fn plain_ending(choice: Str, survived: [List<Int>]) -> List<Text> {
-  least = survived.flat_map(sheets => copy sheets).min() else panic("there are sheets")
+  least = survived.flat_map(by_paper => copy by_paper).min() else panic("there are sheets")
   blame = if least == model_sizes.size { "" } else { ", held back by o" }
   ["o {choice} {size_after(least)}", "The font survives to {size_after(least)}{blame}."]
 }
@@ -70,14 +70,14 @@ test "compare agrees with a plain version that ranks on one paper at a time" wit
       "rings",
       "em 20\n" + List.filled_by(3, i => ring_lines(names[i], widths[i])).join(""),
     )
-    rankings = stocks.map(stock => List.filled_by(model_sheets, sheet => {
+    rankings = stocks.map(stock => List.filled_by(model_sheets, at => {
       run_command(
-        "rank {request} --stock {stock} --seed {seed + sheet} --sheets 1 --no-pictures"
+        "rank {request} --stock {stock} --seed {seed + at} --sheets 1 --no-pictures"
       ).stdout
     }))
 
     survived =
-      names.map(name => rankings.map(sheets => sheets.map(text => survived_in(text, name))))
+      names.map(name => rankings.map(by_paper => by_paper.map(text => survived_in(text, name))))
     var rows = List<Text>(), hurting = List<Int>(), choice = base, best = (-1, 0)
     for i, name in names {
       if i == base { continue }
@@ -90,7 +90,7 @@ test "compare agrees with a plain version that ranks on one paper at a time" wit
       }
 
       if verdicts.has("hurts") { hurting.push(i) }
-      merit = (survived[i].sum(sheets => sheets.sum()), -changed)
+      merit = (survived[i].sum(by_paper => by_paper.sum()), -changed)
       if verdicts.has("helps") and not verdicts.has("hurts") and merit > best {
         choice = i
         best = merit

@@ -62,14 +62,14 @@ test "the range that's given for --sheets is the one that it takes" with scenari
 
 test "each command goes up to the last seed and no further, but count needs no paper"
     with scenarios {
-  (command, usual_sheets) = each(
+  (command, usual_per_stock) = each(
     ("rank rings --sizes 0.5", 3),
     ("compare rings --sizes 0.5", 20),
     ("show rings o 0.5", 3),
     ("soak rings o open 0.5", 3),
   )
-  (option, sheets) = each(("", usual_sheets), ("--sheets 2", 2), ("--sheets 25", 25))
-  highest = 4_294_967_295 - (sheets - 1)
+  (option, per_stock) = each(("", usual_per_stock), ("--sheets 2", 2), ("--sheets 25", 25))
+  highest = 4_294_967_295 - (per_stock - 1)
   with_tool(() => {
     allowed = run_command("{command} --stock book {option} --seed {highest}")
     expect allowed.exit_code == 0 and allowed.stdout.contains(" 4294967295\n")

@@ -42,14 +42,14 @@ pub fn failure_rows(score: Score, papers: [Paper]) -> List<List<Text>> {
   var rows = List<List<Text>>()
   drawing = score.variant.ink
   for event in first_events(score.trials, drawing) {
-    trial = score.trials[event.trial]
+    trial = score.trials[event.trial_index]
     hits = trial.outcomes.count(each => each.faults.any(fault => event.includes(fault, drawing)))
     how_many = if hits > 1 { "{hits} papers, such as " } else { "" }
     name: Text = if rows.is_empty() { score.variant.name } else { "" }
     rows.push([
       name,
       "{size_text(trial.size)} pt",
-      "{fault_text(event.fault)}, on {how_many}{papers[event.paper]}",
+      "{fault_text(event.fault)}, on {how_many}{papers[event.paper_index]}",
     ])
   }
 

@@ -4,9 +4,9 @@ import ../paper { Paper }
 import ../sizes { Points, size_text }
 
 pub fn paper_list(papers: [Paper]) -> Text {
-  stocks = papers.group_by(paper => paper.stock).map((stock, sheets) => {
-    last = if sheets.size > 1 { " to {sheets[sheets.size - 1].seed}" } else { "" }
-    "{stock.name} {sheets[0].seed}{last}"
+  stocks = papers.group_by(paper => paper.stock).map((stock, of_stock) => {
+    last = if of_stock.size > 1 { " to {of_stock[of_stock.size - 1].seed}" } else { "" }
+    "{stock.name} {of_stock[0].seed}{last}"
   })
 
   "Test papers: {stocks.join(", ")}\n"

@@ -1,44 +1,102 @@
 # inkspread
 
-Soaks simulated ink from letter shapes into fibrous paper. It shows the printed shapes, reports the
-sizes at which holes close and accents fuse, and ranks each letter's variants by how small they
-survive, so you can see whether an ink trap earns its place.
+inkspread is a command that tells a type designer how small a letter can be printed before it loses
+its shape. Ink spreads as it soaks into paper, so at small sizes holes close, gaps fill and accents
+fuse with their letters. An *ink trap* is a small notch that's cut into a tight corner of a letter,
+so that the spreading ink fills the notch and leaves the gap open.
+
+You draw each letter as a grid, in as many variants as you like, with traps and without. The command
+simulates printing them on fibrous paper at several sizes, and ranks them by how small they survive.
+
+## A first run
+
+Save these two variants of an n as `n.txt`, in the project's folder. A `#` is ink, a `.` is white, and
+a `+` is white that has to stay open.
+
+    // Twenty cells span the point size.
+    em 20
+
+    letter n plain
+    ########
+    ########
+    ########
+    ###..###
+    ###++###
+    ###..###
+    ###..###
+
+    letter n trapped
+    ########
+    ########
+    ##....##
+    ##....##
+    ###++###
+    ###..###
+    ###..###
+
+Then build the command, and rank the variants at four sizes:
 
     stet build -o tmp/inkspread
-    tmp/inkspread rank examples/letters.txt                  # test and rank every letter
-    tmp/inkspread rank examples/letters.txt --letter m --sizes 5,4.75,4.5,4.25 --sheets 10
-    tmp/inkspread compare examples/letters.txt               # does each trap help, and on which stock?
-    tmp/inkspread compare examples/letters.txt --prefer deep # the whole font in one style of trap
-    tmp/inkspread show examples/letters.txt ñ 5              # the variants side by side at 5 pt
-    tmp/inkspread soak examples/letters.txt e plain 4        # the ink spreading and drying
-    tmp/inkspread count examples/letters.txt                 # pieces and holes, as drawn
+    tmp/inkspread rank n.txt --sizes 8,7,6,5
 
-The report on the sample m begins with this table. A size is `ok` if every test paper keeps the
-shape, and otherwise shows how many did. Below it come the failures, and a picture.
+The second command prints this:
 
-    rank  variant  survives to  12  10   9   8   7  6.5   6  5.5    5  4.5    4  3.5    3
-       1  deep     4.5 pt       ok  ok  ok  ok  ok   ok  ok   ok   ok   ok  6/9  6/9  3/9
-       2  notched  5 pt         ok  ok  ok  ok  ok   ok  ok   ok   ok  8/9  6/9  6/9  3/9
-       3  plain    5.5 pt       ok  ok  ok  ok  ok   ok  ok   ok  6/9  6/9  5/9  5/9  3/9
+    Test papers: coated 1 to 3, book 1 to 3, newsprint 1 to 3
+    A size is ok if every paper keeps the shape. Otherwise it shows how many did.
+
+    == n: 1 piece, 0 holes ==
+
+    rank  variant  survives to   8   7    6    5
+       1  trapped  6 pt         ok  ok   ok  7/9
+       2  plain    7 pt         ok  ok  6/9  4/9
+
+    trapped  5 pt  a marked gap fills (row 5, column 4), on 2 papers, such as newsprint 2
+    plain    6 pt  a marked gap fills (row 5, column 4), on 3 papers, such as newsprint 1
+
+    n at 6 pt on newsprint 3
+
+    plain: fails on 3 of 9      trapped: passes
+    1 piece, 0 holes            1 piece, 0 holes
+     ⣠⣶⣶⣶⣶⣶⣶⣶⣿⣿⣶⣶⣷⣶⣶⣶⣶⣶⣶⣶⣶⣦⣄     ⣠⣶⣶⣶⣶⣶⣶⣶⣿⣿⣶⣶⣷⣶⣶⣶⣶⣶⣶⣶⣶⣦⣄
+    ⢸⣿⣿⣿⣿⣿⣿⣿⣿⣿⣿⣿⣿⣿⣿⣿⣿⣿⣿⣿⣿⣿⣿⣿⡆   ⢸⣿⣿⣿⣿⣿⣿⣿⣿⣿⣿⣿⣿⣿⣿⣿⣿⣿⣿⣿⣿⣿⣿⣿⡆
+    ⢸⣿⣿⣿⣿⣿⣿⣿⣿⣿⣿⣿⣿⣿⣿⣿⣿⣿⣿⣿⣿⣿⣿⣿⡇   ⢸⣿⣿⣿⣿⣿⣿⣿⣿⣿⣿⣿⣿⣿⣿⣿⣿⣿⣿⣿⣿⣿⣿⣿⡇
+    ⣸⣿⣿⣿⣿⣿⣿⣿⣿⣿⣿⣿⣿⣿⣿⣿⣿⣿⣿⣿⣿⣿⣿⣿⡇   ⣸⣿⣿⣿⣿⣿⣿⣿⣿⣿⣿⣿⣿⣿⣿⣿⣿⣿⣿⣿⣿⣿⣿⣿⡇
+    ⣿⣿⣿⣿⣿⣿⣿⣿⣿⣿⣿⣿⣿⣿⣿⣿⣿⣿⣿⣿⣿⣿⣿⣿⡇   ⣿⣿⣿⣿⣿⣿⣿⣿⡏⠉     ⠉⣿⣿⣿⣿⣿⣿⣿⣿⡇
+    ⢸⣿⣿⣿⣿⣿⣿⣿⣿⣿⣿⡿⠛⢿⣿⣿⣿⣿⣿⣿⣿⣿⣿⣿⡇   ⢸⣿⣿⣿⣿⣿⣿⣿⣷⡀     ⣠⣿⣿⣿⣿⣿⣿⣿⣿⡇
+    ⣿⣿⣿⣿⣿⣿⣿⣿⣿⣿⣿  ⢸⣿⣿⣿⣿⣿⣿⣿⣿⣿⣿⡇   ⣿⣿⣿⣿⣿⣿⣿⣿⣿⣿⡆   ⣾⣿⣿⣿⣿⣿⣿⣿⣿⣿⡇
+    ⢻⣿⣿⣿⣿⣿⣿⣿⣿⣿⣿   ⣿⣿⣿⣿⣿⣿⣿⣿⣿⣿⡇   ⢻⣿⣿⣿⣿⣿⣿⣿⣿⣿⣿   ⣿⣿⣿⣿⣿⣿⣿⣿⣿⣿⡇
+    ⣿⣿⣿⣿⣿⣿⣿⣿⣿⣿⡿   ⣿⣿⣿⣿⣿⣿⣿⣿⣿⣿⡇   ⣿⣿⣿⣿⣿⣿⣿⣿⣿⣿⡿   ⣿⣿⣿⣿⣿⣿⣿⣿⣿⣿⡇
+    ⢸⣿⣿⣿⣿⣿⣿⣿⣿⣿⡇   ⣿⣿⣿⣿⣿⣿⣿⣿⣿⣿⠃   ⢸⣿⣿⣿⣿⣿⣿⣿⣿⣿⡇   ⣿⣿⣿⣿⣿⣿⣿⣿⣿⣿⠃
+     ⠙⠿⠿⠿⠿⠿⠿⠿⠛    ⠈⠛⠿⠿⠿⣿⠿⠿⠟⠁     ⠙⠿⠿⠿⠿⠿⠿⠿⠛    ⠈⠛⠿⠿⠿⣿⠿⠿⠟⠁
+    plain: a marked gap fills (row 5, column 4)
+
+The trapped n survives down to 6 pt, and the plain one only to 7 pt. At 6 pt, the plain one keeps its
+shape on six of the nine test papers. Below the table, the report says what goes wrong and where, and
+then shows the two prints.
+
+## The commands
+
+| Command | What it does |
+|-|-|
+| `rank FILE` | It tests and ranks the variants of every letter, or of those that you name with `--letter`. |
+| `compare FILE` | It says whether each trap helps, and on which paper, and chooses a variant for each letter. |
+| `show FILE LETTER SIZE` | It shows a letter's variants side by side, as printed at one size. |
+| `soak FILE LETTER VARIANT SIZE` | It follows one variant's ink as it spreads and dries. |
+| `count FILE` | It counts the pieces, holes and marked gaps of each variant, as drawn. |
+
+Add `--help` to any of them to see its options. `examples/letters.txt` has a sample m, e and ñ to try.
 
 ## Drawing letters
 
-    // Ten cells span the point size, in all the grids below this line.
-    em 10
-
-    letter n plain
-    ######
-    ######
-    ##++##
-    ##..##
-    ##..##
+An `em` line says how many cells span the point size, in the grids below it. Each grid comes after a
+heading, `letter NAME VARIANT`, as in `n.txt` above.
 
 A `#` is ink and a `.` is white, so don't draw white with spaces or blank lines. A `+` is white that
 has to stay open. Mark the gaps of a letter such as m, n or e with it, since they aren't holes, and a
 blot has the same counts as an m. Put the mark in the middle of its gap, because ink soon covers one
 that's beside a stroke. A notch that's meant to fill needs no mark.
 
-Repeat `letter NAME VARIANT` for each variant. Put the letter and its marks at the same place in all
+Give each variant its own heading and grid. Put the letter and its marks at the same place in all
 the grids, so that the variants meet the same fibers and face the same test. `rank` notes a variant
 whose `em`, counts or marks differ from the first one's, but still ranks it with the rest.
 
@@ -52,7 +110,8 @@ below it are refused unless you comment them out too.
 - **Paper.** There are three stocks: `coated`, `book` and `newsprint`. Each is tested with three
   seeds, or twenty in `compare`, unless you give `--stock`, `--sheets` or `--seed`. To look at the
   paper that a report calls "newsprint 2", add `--stock newsprint --seed 2 --sheets 1`. Seeds end at
-  4294967295, and a command whose sheets would go past that is refused.
+  4294967295, and a command whose sheets would go past that is refused for its `--seed`. `count`
+  uses no paper, so its seed doesn't matter.
 - **Sizes.** `rank` and `compare` try 13 sizes from 12 pt to 3, unless you give `--sizes`. If you
   give it more than once, the lists add up.
 - **Ink.** The paper is divided into cells of about 0.02 mm. In each of 64 steps, wet ink seeps
@@ -133,60 +192,49 @@ the font's size, and a letter's own section shows if its variant hurts or wasn't
     notched is not used in o, e.
 
 To see the font in that style regardless, give `--base NAME --prefer NAME`, for letters that all have
-the variant. If no requested letter has it, `--prefer` is refused, with exit code 2.
+the variant. `--prefer` is refused, with exit code 2, only if no requested letter has the variant.
 
 ## What's proved
 
 These hold for every input, in any run that doesn't panic. They cover just the sizes and papers that
 were tried, so a letter that survives to 5.5 pt may still fail at a larger size that wasn't.
 
-- **Ink.** After every step, wet and dried ink total exactly the amount applied. A print is only
-  judged once all its ink is dry. That the amount applied matches the letter's area is only tested.
-- **Counting.** Pieces and holes are counted exactly, in drawings and in prints, by the rule under
-  "Touching". Marks in different holes are never one gap. That every mark is in a gap, and that
-  marks which should join do, is only tested.
-- **Papers.** Every command that prints a letter tests it on just the papers that were asked for,
-  each once, and on at least one. None has a seed that's too large for `--seed`. That a command is
-  refused for its seeds only if they go past the last is only tested.
-- **Sizes.** `rank` and `compare` try just the sizes in all your `--sizes` lists, or the usual ones
-  if there's no list. Reading each list is only tested.
-- **Passing.** A variant never passes a size if its print on any of those papers changes either
-  count, or blackens the middle of any `+`. Finding the marks and the paper under them is only
-  tested. So are the rule that the holes and pieces are the same ones, and that a good print passes.
-- **Surviving.** Each variant is tried at every size on every paper. It survives to the smallest size
-  that passes along with all the larger ones, and to "no size" only if it fails the largest.
-- **Ranking.** A variant's rank is one more than the number that survive smaller, so equals share
-  one. The best come first, with equals in the file's order.
-- **Notes.** `rank` has a note for each variant that `compare` would leave out against the first,
-  with the same reason. Printing it, and that a fair variant gets no such note, are only tested.
-- **Failures.** Each failure that's found is listed once, at the largest size where it's found. New
-  holes count as one failure if a straight line of white joins them in the drawing, even if they
-  appear at different sizes. Finding each failure, its place and that line is only tested.
-- **Verdicts.** A drawing's size on a sheet is the one that `rank` gives it on that sheet alone. Wins,
-  ties and losses count those sizes, and the verdict follows the table above. Swapping the base and
-  a variant swaps wins with losses and `helps` with `hurts`. That equal drawings tie on every sheet
-  is only tested, and so are `changed`, `was` and `now`.
-- **The choice.** A variant is compared exactly when its em, counts and marked cells are the base's.
-  Without `--prefer`, the choice is a compared variant that helps on some stock and hurts on none,
-  or the base if there's no such variant. Picking the best of several is only partly proved: adding
-  up the sizes survived, and taking the first of equals, are only tested.
-- **A preferred style.** The preferred variant is chosen if it's the base, or is compared and hurts
-  on no stock. Otherwise the usual choice stands. Either way, a variant that hurts or isn't compared
-  never replaces the base. That `--prefer` leaves the rest of the report alone is only tested.
-- **The font.** Each variant in the table of choices has the size that `rank` gives it, and the
-  weakest come first. The font's size is the weakest of those, so none of them fails on any test
-  paper there, or at a larger size. That the table has every requested letter, each with the variant
-  that was chosen for it, is only tested.
+- **Ink.** Wet and dried ink total exactly the amount applied, after every step. A print is judged
+  only once it's dry.
+- **Counting.** Pieces and holes are counted exactly, in drawings and in prints. Marks in different
+  holes are never one gap.
+- **Papers and sizes.** Letters are tested on just the papers that were asked for. There's at least
+  one, none is repeated, and `--seed` can name each. `rank` and `compare` try just the sizes in your
+  lists, or the usual ones.
+- **Passing.** A variant never passes a size if any of those papers changes either count, or blackens
+  the spot that was found under a mark.
+- **Ranking.** A variant survives to the smallest size that passes along with all the larger ones. One
+  that survives smaller ranks higher, and equals share a rank and stay in the file's order.
+- **Failures.** Each failure that's found is kept once, at the largest size where it's found.
+- **Comparing.** A variant is compared exactly when its em, counts and marks are the base's. `rank`
+  has a note for any that wouldn't be compared with the first.
+- **Verdicts.** Wins, ties and losses go by the size that `rank` gives on each sheet alone, and
+  verdicts follow the table above. Swapping the base and a variant swaps `helps` with `hurts`.
+- **The choice.** A preferred variant is chosen if it's the base, or is compared and hurts on no
+  stock. Otherwise the choice is a compared variant that helps on some stock and hurts on none, or
+  the base if there's no such variant.
+- **The font.** Each choice has the size that `rank` gives it, and the font's size is the weakest of
+  those, so no choice fails there or at a larger size.
 
-Everything else is only tested:
+## What's only tested
 
-- **Reading** the file and the options, which includes finding the letters, the base and the
-  preferred variant that you name.
-- **Making a print:** scaling the drawing, laying the fibers, where the ink flows, and which cells
-  look black. So it's only tested that every variant meets the same fibers, in every run.
-- **Writing the report:** putting the results above into tables, messages and pictures. That includes
-  the notes on untested gaps, the reason that a variant isn't compared, and naming the letters that
-  hold the font back or don't use the preferred style.
+Everything else is only tested, including these jobs that the proofs rely on:
 
-No cell's ink is ever negative or more than a full film. That's checked as the program runs, unless
-the compiler can rule it out, and so are indexes and overflow.
+- **Reading** the file and the options, gathering the marks into gaps, and finding the letters and
+  variants that you name.
+- **Making a print:** how much ink a drawing gets, where the fibers lie, where the ink flows, and
+  which cells look black. So it's only tested that every variant meets the same fibers in every run,
+  and that equal drawings tie.
+- **Inspecting a print:** finding the paper under each mark, telling whether the holes and pieces are
+  the same ones, and finding each failure and its place. So it's only tested that a good print passes.
+- **Weighing variants:** `changed`, `was` and `now`, and picking the best of several that help.
+- **Writing the report:** its tables, notes, messages and pictures, that it has every requested letter
+  with the variant that was chosen for it, and that `--prefer` changes nothing above the choices.
+
+The program checks as it runs that no cell's ink is negative or more than a full film, and that no
+index or sum is out of range, wherever the compiler can't rule those out.

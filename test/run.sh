@@ -28,12 +28,17 @@ mv out first
 expect_exit 0 "$PROGRAM" rank letters
 diff first out
 
-# The samples are all ranked, and the table for m is the one in README.md.
+# The samples are all ranked, and each trap lets the m survive smaller.
 project=$(dirname "$0")/..
 expect_exit 0 "$PROGRAM" rank "$project/examples/letters.txt"
 for letter in m e ñ; do expect_text out "== $letter:"; done
-grep -A 3 '^    rank  variant' "$project/README.md" | cut -c 5- > table
-grep -m 1 -A 3 '^rank  variant' out | diff table -
+grep -m 1 -A 3 '^rank  variant' out > table
+diff - table <<'END'
+rank  variant  survives to  12  10   9   8   7  6.5   6  5.5    5  4.5    4  3.5    3
+   1  deep     4.5 pt       ok  ok  ok  ok  ok   ok  ok   ok   ok   ok  6/9  6/9  3/9
+   2  notched  5 pt         ok  ok  ok  ok  ok   ok  ok   ok   ok  8/9  6/9  6/9  3/9
+   3  plain    5.5 pt       ok  ok  ok  ok  ok   ok  ok   ok  6/9  6/9  5/9  5/9  3/9
+END
 
 # Whatever is being printed, output that's lost gives the same exit code.
 for request in 'count letters' 'rank letters' 'compare letters' 'show letters o 4' \

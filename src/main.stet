@@ -118,6 +118,11 @@ fn compare(file: cli.File, survey: Survey, options: CompareOptions, papers: [Pap
   io.write_stdout(compare_report.heading(papers))
   var choices = List<Choice>()
   for index, letter in font_letters {
+    // Without this, the claim on the choices takes a long search.
+    invariant every choice in choices {
+      choice.smallest == trials.score_variant(choice.variant, asked, papers).smallest
+    }
+
     comparison = comparisons.compare(letter, bases[index], asked, papers)
     if letter.variants.size > 1 { io.write_stdout(compare_report.letter_section(comparison)) }
     choices.push(Choice(letter.name, comparison.choice(preferred)))
